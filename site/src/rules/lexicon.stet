@@ -1,0 +1,80 @@
+// Every word that the prompter can show.
+//
+// The words are chosen so that an ear for English agrees with the grammar. Nouns are singular,
+// verbs take an object, and no noun or adjective begins with a vowel, so that "A" suits them all.
+import ./grammar { Part }
+
+pub const longest_word = 10
+
+pub type Spelling = Text where 1 <= it.size <= longest_word
+
+// `picture` is an emoji for the screen behind the newsreader. Only nouns and names have one.
+pub data Word { text: Spelling, part: Part, picture: Text = "" }
+
+const openers = "MEANWHILE, BREAKING: FINALLY, ELSEWHERE, SADLY, NEWSFLASH: ODDLY, UPDATE:"
+
+const determiners = "A THE MY OUR YOUR EVERY NO ANOTHER"
+
+const adjectives = """
+  FURIOUS TINY DAMP HAUNTED SMUG ROYAL FORMER ROGUE GIANT SOGGY BALD SHY SAD POSH WET TIPSY NERVOUS
+  LUKEWARM RUNAWAY STICKY HANDSOME BAFFLED DISGRACED FERAL KNITTED SUSPICIOUS FLAMMABLE BELOVED
+  SPARE WOBBLY PICKLED LONELY SENIOR NUCLEAR CURSED BOGUS GLAMOROUS RETIRED
+  """
+
+const nouns = """
+  DUCK=🦆 BADGER=🦡 VICAR=⛪ MAYOR=🎩 DENTIST=🦷 SANDWICH=🥪 LOBSTER=🦞 POTATO=🥔 ROBOT=🤖 LLAMA=🦙
+  GHOST=👻 TOASTER=🍞 CLOWN=🤡 GOAT=🐐 HAMSTER=🐹 WIZARD=🧙 GRANNY=👵 TODDLER=👶 BANANA=🍌 PIG=🐷
+  COW=🐄 BEE=🐝 PIE=🥧 HEN=🐔 CRAB=🦀 SWAN=🦢 SOFA=🛋️ TRACTOR=🚜 PENGUIN=🐧 MINISTER=💼 CACTUS=🌵
+  VOLCANO=🌋 SNAIL=🐌 SAUSAGE=🌭 BANJO=🪕 SQUID=🦑 VAMPIRE=🧛 CABBAGE=🥬 SOCK=🧦 HEDGEHOG=🦔
+  SCIENTIST=🔬 BAGUETTE=🥖 SNOWMAN=⛄ POODLE=🐩 KING=🤴 BATHTUB=🛁 DINOSAUR=🦕 WEATHERMAN=🌦️
+  """
+
+const proper_names = """
+  BELGIUM=🧇 NASA=🚀 SATURN=🪐 WALES=🐉 GARY=👨 BRENDA=👩 SANTA=🎅 PARLIAMENT=🏛️ CANADA=🍁 FRANCE=🥐
+  BIGFOOT=👣 ELVIS=🕺 NORWAY=🏔️ HOLLYWOOD=🎬 MOZART=🎹 ZEUS=⚡ TEXAS=🤠 DRACULA=🦇
+  """
+
+const verbs = """
+  SUES WEDS BANS ROBS OUSTS BUYS ELECTS KIDNAPS BEFRIENDS OUTWITS DEFIES BLAMES DEVOURS UNVEILS
+  ADOPTS IGNORES REPLACES INVENTS TICKLES INVADES SERENADES HYPNOTISES INFLATES ABOLISHES STARTLES
+  FORGIVES MISPLACES BECOMES LICKS HAUNTS EVICTS DEFEATS INHERITS BETRAYS ADORES SWALLOWS
+  PRIVATISES DENIES RESEMBLES HECKLES
+  """
+
+const prepositions = "IN ON OF WITH NEAR FROM UNDER BEHIND INSIDE FOR DESPITE WITHOUT ATOP ABOARD"
+
+const conjunctions = "BUT SO WHILE BECAUSE UNLESS ALTHOUGH WHENEVER IF"
+
+const endings = """
+  AGAIN. TODAY. TONIGHT. ALLEGEDLY. ANYWAY. TWICE. SOMEHOW. TOO. NOW. OVERNIGHT. INDOORS. ABROAD.
+  POLITELY. FOREVER. ONLINE. BADLY. PROBABLY. UPSTAIRS. SLOWLY. INSTEAD. DAILY. BACKWARDS.
+  ALREADY! MAYBE?
+  """
+
+table entries(part: Part) -> Str {
+  :opener      => openers
+  :determiner  => determiners
+  :adjective   => adjectives
+  :noun        => nouns
+  :proper_name => proper_names
+  :verb        => verbs
+  :preposition => prepositions
+  :conjunction => conjunctions
+  :ending      => endings
+}
+
+pub const words: List<Word> = read_entries()
+
+fn read_entries() -> List<Word> {
+  var found = List<Word>()
+  for part in Part.all {
+    for entry in entries(part).words() {
+      (text, picture) = entry.cut('=')
+      found.push(Word { text, part, picture: picture else "" })
+    }
+  }
+
+  found
+}
+
+pub fn look_up(text: Str) -> Word? { words.first_where(word => word.text == text) }

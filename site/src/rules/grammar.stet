@@ -33,23 +33,27 @@ pub type Stage =
 
 // Gives the stage after one more word, or none if that word breaks the grammar.
 pub table stage_after(stage: Stage, part: Part) -> Stage? {
-  :start                               | :opener                       => :subject_due
-  :start or :subject_due               | :determiner                   => :subject_begun
-  :start or :subject_due               | :adjective                    => :subject_described
-  :subject_begun or :subject_described | :adjective                    => :subject_described
-  :start or :subject_due or :subject_described | :noun or :proper_name => :verb_due
-  :subject_begun                       | :noun                         => :verb_due
-  :verb_due                            | :preposition                  => :subject_due
-  :verb_due                            | :verb                         => :object_due
-  :object_due                          | :determiner                   => :object_begun
-  :object_due                          | :adjective                    => :object_described
-  :object_begun or :object_described   | :adjective                    => :object_described
-  :object_due or :object_described     | :noun or :proper_name         => :complete
-  :object_begun                        | :noun                         => :complete
-  :complete                            | :preposition                  => :object_due
-  :complete                            | :conjunction                  => :subject_due
-  :complete                            | :ending                       => :start
-  _                                    | _                             => none
+  :start                 | :opener               => :subject_due
+  :start or :subject_due | :determiner           => :subject_begun
+  :start or :subject_due | :adjective            => :subject_described
+  :start or :subject_due | :noun or :proper_name => :verb_due
+  :subject_begun         | :adjective            => :subject_described
+  :subject_begun         | :noun                 => :verb_due
+  :subject_described     | :adjective            => :subject_described
+  :subject_described     | :noun or :proper_name => :verb_due
+  :verb_due              | :preposition          => :subject_due
+  :verb_due              | :verb                 => :object_due
+  :object_due            | :determiner           => :object_begun
+  :object_due            | :adjective            => :object_described
+  :object_due            | :noun or :proper_name => :complete
+  :object_begun          | :adjective            => :object_described
+  :object_begun          | :noun                 => :complete
+  :object_described      | :adjective            => :object_described
+  :object_described      | :noun or :proper_name => :complete
+  :complete              | :preposition          => :object_due
+  :complete              | :conjunction          => :subject_due
+  :complete              | :ending               => :start
+  _                      | _                     => none
 }
 
 pub fn can_continue(stage: Stage, part: Part) -> Bool { stage_after(stage, part) is not none }

@@ -1,0 +1,82 @@
+// Writes the prompter's lines, at random.
+import random { Rng }
+import ./grammar { Part, Stage, can_continue }
+import ./lexicon { Word }
+import ./line { Line, Platform, columns, least_gap }
+
+const most_words = 5
+
+// One word from each of these three lists suits every stage of a sentence. A part that's listed
+// more often is chosen more often.
+const for_things: List<Part> = [:noun, :noun, :noun, :noun, :noun, :adjective]
+const for_actions: List<Part> = [:verb]
+const for_joints: List<Part> = [:ending, :ending, :ending, :ending, :preposition, :conjunction]
+
+// These fill whatever room is left, to give the player a choice.
+const extras: List<Part> = [
+  :adjective,
+  :adjective,
+  :adjective,
+  :determiner,
+  :determiner,
+  :proper_name,
+  :proper_name,
+  :preposition,
+  :opener,
+  :verb,
+]
+
+// Words are dealt from `bag`, so none comes twice until the rest of its kind have had a turn.
+pub type Writer { rng: Rng, bag: List<Word> = [] }
+
+pub fn Writer.new(seed: Int) -> Writer { Writer { rng: random.new(seed) } }
+
+pub fn Writer.next_line(edit self) -> Line {
+  var words: List<Word> = [@deal(for_things), @deal(for_actions), @deal(for_joints)]
+  while words.size < most_words {
+    extra = @deal(extras)
+    if words.sum(room_for) + extra.text.size > columns { break }
+    words.push(extra)
+  }
+
+  @rng.shuffle(edit words)
+  Line(spread(words, edit @rng))
+}
+
+fn Writer.deal(edit self, parts: [Part]) -> Word {
+  claim parts.has(result.part)
+
+  part = parts[@rng.below(parts.size)]
+  if not @bag.any(word => word.part == part) {
+    var refill = lexicon.words.filter(word => word.part == part)
+    @rng.shuffle(edit refill)
+    @bag.append(refill)
+  }
+
+  @bag.remove(@bag.find_where(word => word.part == part) else panic("a part has no words"))
+}
+
+// The columns that a word takes, with the gap after it.
+fn room_for(word: Word) -> Int { word.text.size + least_gap }
+
+// Sets the words in order, and shares the spare columns out among the gaps and the margins.
+fn spread(words: [Word], edit rng: Rng) -> List<Platform> {
+  proved require words.sum(room_for) <= columns + least_gap
+  claim result.size == words.size and every i, word in words { result[i].word == word }
+  claim line.are_spaced(result, columns)
+
+  var platforms = List<Platform>(), column = 0
+  var spare = columns + least_gap - words.sum(room_for)
+  for i, word in words {
+    invariant column >= 0 and spare >= 0 and line.are_spaced(platforms, column - least_gap)
+    invariant column + spare + words[i..].sum(room_for) == columns + least_gap
+
+    gaps_left = words.size - i + 1
+    indent = rng.between(0, min(spare, 2 * spare / gaps_left))
+    platforms.push(Platform { word, column: column + indent })
+    column += indent + room_for(word)
+    spare -= indent
+  }
+
+  platforms
+}

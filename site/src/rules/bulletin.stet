@@ -1,0 +1,69 @@
+// All that the newsreader has said in one run.
+import ./grammar { Stage, can_continue, stage_after }
+import ./lexicon { Word }
+
+pub data Said { word: Word, is_stumble: Bool }
+
+pub fn Said.ends_story(self) -> Bool { @word.part == :ending and not @is_stumble }
+
+// One sentence, with any stumbles that she made on the way.
+pub data Story { said: List<Said> = [] }
+
+pub fn Story.is_finished(self) -> Bool { @said.last()?.ends_story() else false }
+
+pub type Bulletin { pub readonly said: List<Said> = [], pub readonly stage: Stage = :start }
+
+pub fn Bulletin.new() -> Bulletin {
+  claim result.said.is_empty() and result.stage == :start
+
+  Bulletin {}
+}
+
+// She says the word whether or not it fits. After a stumble, the sentence picks up where it was.
+pub fn Bulletin.say(edit self, word: Word) -> Said {
+  claim result == Said { word, is_stumble: not can_continue(old @stage, word.part) }
+  claim @said == old @said + [result]
+  claim @stage == (stage_after(old @stage, word.part) else old @stage)
+
+  next = stage_after(@stage, word.part)
+  if next is some(stage) { @stage = stage }
+  said = Said { word, is_stumble: next is none }
+  @said.push(said)
+  said
+}
+
+pub fn Bulletin.stumbles(self) -> Int { @said.count(said => said.is_stumble) }
+
+pub fn Bulletin.finished_stories(self) -> Int { @said.count(said => said.ends_story()) }
+
+// The last story may be unfinished, but none is empty.
+pub fn Bulletin.stories(self) -> List<Story> {
+  claim result.flat_map(story => story.said) == @said
+
+  var stories = List<Story>(), current = List<Said>()
+  for said in @said {
+    current.push(said)
+    if said.ends_story() { stories.push(Story { said: replace(edit current, []) }) }
+  }
+
+  if not current.is_empty() { stories.push(Story { said: current }) }
+  stories
+}
+
+// The words and nothing else, with a line for each story.
+pub fn Bulletin.transcript(self) -> Text {
+  claim without_spaces(result.bytes) == @said.flat_map(said => without_spaces(said.word.text.bytes))
+
+  var text = ""
+  for i, said in @said {
+    if i > 0 {
+      text.push(if @said[i - 1].ends_story() { '\n' } else { ' ' })
+    }
+
+    text.add(said.word.text)
+  }
+
+  text
+}
+
+spec fn without_spaces(bytes: [u8]) -> [u8] { bytes.filter(byte => byte != ' ' and byte != '\n') }

@@ -1,0 +1,24 @@
+import ./helpers { bulletin_of }
+
+expect Bulletin().transcript() == "" and Bulletin().stories() == []
+
+test "a stumble is kept, and the sentence carries on from before it" {
+  spoken = bulletin_of("THE SUES DUCK AGAIN. SUES BELGIUM TODAY.")
+  expect spoken.transcript() == "THE SUES DUCK AGAIN. SUES BELGIUM TODAY."
+  expect spoken.said.map(said => said.is_stumble) == [false, true, false, true, false, false, false]
+  expect spoken.stumbles() == 2 and spoken.finished_stories() == 1
+}
+
+test "each story has a line, even one that was cut off" {
+  spoken = bulletin_of("PIG WEDS NASA TWICE. SADLY, MY")
+  expect spoken.transcript() == "PIG WEDS NASA TWICE.\nSADLY, MY"
+  expect spoken.stories().map(story => story.said.size) == [4, 2]
+  expect spoken.stories().map(story => story.is_finished()) == [true, false]
+}
+
+test "the transcript splits back into the words that were said" (picks: List<u16>) {
+  words = picks.map(pick => lexicon.words[Int(pick) % lexicon.words.size])
+  var spoken = Bulletin()
+  for word in words { _ = spoken.say(word) }
+  expect spoken.transcript().replace("\n", " ") == words.map(word => word.text).join(" ")
+}

@@ -1,0 +1,105 @@
+// One run, from the cue to the moment that the cursor leaves the screen.
+import ./bulletin { Bulletin, Said }
+import ./cursor { Cursor, Input, pixel }
+import ./grammar { can_continue }
+import ./line { Line, Platform, Span }
+import ./scroll { Scroll, screen_height }
+import ./writer { Writer }
+
+pub const line_spacing = 84
+
+// The cursor starts on a plain bar above the first line, since a word would have to be read out.
+pub const cue_mark = Span { left: 272, right: 368 }
+pub const cue_mark_y = 240
+
+// A glide crosses the whole screen before it sinks by a line, so every word is within reach.
+claim line.line_width * cursor.glide_speed < line_spacing * cursor.run_speed
+
+// How far down the script the top of a line is, in pixels.
+pub fn line_y(index: Int) -> Int { cue_mark_y + (index + 1) * line_spacing }
+
+pub data Landing { key line_index: Int, platform: Platform, said: Said }
+
+// `next_index` is the first line that the cursor hasn't yet reached. Those above it are spent.
+pub type Game {
+  writer: Writer,
+  pub readonly lines: List<Line>,
+  pub readonly cursor: Cursor,
+  pub readonly next_index: Int = 0,
+  pub readonly scroll: Scroll = Scroll(),
+  pub readonly landings: List<Landing> = [],
+  pub readonly bulletin: Bulletin = Bulletin(),
+}
+  // She has said exactly the words that were landed on, in order.
+  claim @bulletin.said == @landings.map(landing => landing.said)
+  claim every landing in @landings { landing.said.word == landing.platform.word }
+  // There's always a next line.
+  claim 0 <= @next_index < @lines.size
+  // Nobody loses by falling off the bottom.
+  claim @cursor.y - @scroll.top <= screen_height * pixel
+
+// This many lines below the cursor are enough to fill the screen.
+const lines_ahead = screen_height / line_spacing + 2
+
+pub fn Game.new(seed: Int) -> Game {
+  var script = Writer(seed), lines = List<Line>()
+  for _ in 0..lines_ahead { lines.push(script.next_line()) }
+  start = Cursor { x: cue_mark.middle() * pixel, y: cue_mark_y * pixel, footing: cue_mark }
+  Game { writer: script, lines, cursor: start }
+}
+
+// How far the cursor's feet are below the top of the screen, in pixels.
+pub fn Game.depth(self) -> Int { (@cursor.y - @scroll.top) / pixel }
+
+pub fn Game.is_over(self) -> Bool { @cursor.y <= @scroll.top }
+
+// Plays one millisecond, and gives the landing if there was one.
+pub fn Game.step(edit self, input: Input) -> Landing? {
+  claim if old @is_over() { identical(self, old self) }
+  claim @scroll.speed >= old @scroll.speed
+
+  // A line never changes once it's written.
+  claim every i, written in old @lines { @lines[i] == written }
+
+  // On reaching a line, the cursor lands if any of it is over a word, and it lands on that word.
+  spec next_line = (old @lines)[old @next_index]
+  claim every platform in next_line.platforms {
+    has_reached = not old @is_over() and @cursor.y >= line_y(old @next_index) * pixel
+    (result?.platform == some(platform)) == (has_reached and @cursor.is_over(platform.span()))
+  }
+
+  claim if result is some(landing) {
+    next_line.platforms.has(landing.platform) and @landings == old @landings + [landing]
+  } else {
+    @landings == old @landings
+  }
+
+  // She stumbles on just the words that break the grammar, and each one speeds the scroll up.
+  claim if result is some(landing) {
+    landing.said.is_stumble == not can_continue(old @bulletin.stage, landing.said.word.part)
+      and landing.said.is_stumble == (@scroll.speed >= old @scroll.speed + scroll.stumble_speedup)
+  }
+
+  if @is_over() { return none }
+  @cursor.step(input)
+  @scroll.step(@cursor.y)
+
+  index = @next_index
+  if @cursor.y < line_y(index) * pixel { return none }
+  touched = @lines[index].platforms.first_where(platform => @cursor.is_over(platform.span()))
+  @next_index += 1
+  @lines.push(@writer.next_line())
+  @land(index, try touched)
+}
+
+fn Game.land(edit self, line_index: Int, platform: Platform) -> Landing {
+  proved require @cursor.y >= line_y(line_index) * pixel
+
+  @cursor.land(platform.span(), line_y(line_index) * pixel)
+  said = @bulletin.say(platform.word)
+  if said.is_stumble { @scroll.speed_up() }
+  if said.ends_story() { @scroll.take_breath() }
+  landing = Landing { line_index, platform, said }
+  @landings.push(landing)
+  landing
+}

@@ -1,0 +1,89 @@
+// Jumps, steers for `x`, and plays until the cursor reaches the next line.
+fn jump_to(edit game: Game, x: Int) -> Landing? {
+  index = game.next_index
+  while game.next_index == index and not game.is_over() {
+    stride = (x * pixel - game.cursor.x).clamp(-cursor.run_speed, cursor.run_speed)
+    if game.step(Input { stride, jumps: true }) is some(landing) { return landing }
+  }
+
+  none
+}
+
+fn idle(edit game: Game, ms: Int) {
+  for _ in 0..ms { _ = game.step(Input {}) }
+}
+
+fn next_platform(game: Game, fits: Bool) -> Platform {
+  game.lines[game.next_index].platforms.first_where(platform => {
+    can_continue(game.bulletin.stage, platform.word.part) == fits
+  }) else panic("the line has no such word")
+}
+
+test "a player who does nothing is carried off the top, and nothing is said" {
+  // After 2 s of rest come 2 s each at 31, 32 and 33 pixels a second, and then 48 pixels at 34.
+  var game = Game(1)
+  idle(edit game, 9400)
+  expect not game.is_over()
+  idle(edit game, 20)
+  expect game.is_over() and game.bulletin.transcript() == ""
+}
+
+test "the transcript is the words landed on, right or wrong" (seed: Int, choices: [Bool; 8]) {
+  var game = Game(seed), expected = List<Text>()
+  for fits in choices {
+    platform = next_platform(game, fits)
+    expect jump_to(edit game, platform.span().middle())?.said.is_stumble == not fits
+    expected.push(platform.word.text)
+  }
+
+  expect game.bulletin.transcript().replace("\n", " ") == expected.join(" ")
+}
+
+test "a word is said once, however long the cursor stands on it" {
+  var game = Game(1)
+  _ = jump_to(edit game, next_platform(game, true).span().middle())
+  idle(edit game, 3000)
+  expect game.bulletin.said.size == 1
+}
+
+test "one pixel over a word is a landing, and one more is a miss" (seed: Int) {
+  span = Game(seed).lines[0].platforms[1].span()
+  for (x, lands) in [
+    (span.left - 6, false),
+    (span.left - 5, true),
+    (span.right + 5, true),
+    (span.right + 6, false),
+  ] {
+    var game = Game(seed)
+    expect (jump_to(edit game, x) is not none) == lands
+    expect game.bulletin.said.size == if lands { 1 } else { 0 }
+  }
+}
+
+test "the far end of each line can be reached from the near end of the one above" (seed: Int) {
+  var game = Game(seed)
+  for i in 0..4 {
+    platforms = copy game.lines[i].platforms
+    platform = platforms[if i % 2 == 0 { 0 } else { platforms.size - 1 }]
+    x = if i % 2 == 0 { platform.span().left } else { platform.span().right }
+    expect jump_to(edit game, x)?.platform == platform
+  }
+}
+
+test "a stumble speeds the scroll up, and a word that fits doesn't" {
+  fits = each(true, false)
+  var game = Game(1)
+  _ = jump_to(edit game, next_platform(game, fits).span().middle())
+  expect game.scroll.speed == if fits { 30 } else { 36 }
+}
+
+test "a perfect player never has to stumble, and is still caught in the end" {
+  var game = Game(each(1, 2, 3))
+  while not game.is_over() {
+    _ = jump_to(edit game, next_platform(game, true).span().middle())
+    expect line_y(game.lines.size) * pixel > game.scroll.top + screen_height * pixel
+  }
+
+  expect game.bulletin.stumbles() == 0 and game.bulletin.said.size == game.next_index
+  expect 120_000 < game.scroll.elapsed_ms < 360_000
+}

@@ -1,0 +1,31 @@
+.screen {
+  display: block;
+  width: 100%;
+  background: radial-gradient(circle at 50% 55%, #0d1424, #04060b 80%);
+  user-select: none;
+  -webkit-user-select: none;
+}
+
+text {
+  font: 700 26.5px var(--font-prompter);
+  text-rendering: geometricPrecision;
+}
+
+.cue-mark { fill: var(--paper) }
+
+.word rect { fill: #28324b; transition: fill 0.12s }
+.word text { fill: #c3cce0; transition: fill 0.12s }
+.next .word rect { fill: var(--paper) }
+.next .word text { fill: var(--ink) }
+
+.read { fill: var(--good) }
+.read.stumble { fill: var(--bad) }
+.read.underfoot text { fill: var(--ink) }
+
+.cursor rect { fill: var(--amber) }
+.cursor path { stroke: var(--ink); stroke-width: 2.2; stroke-linecap: round }
+.cursor .figure { animation: land 0.2s ease-out }
+.cursor.airborne .figure { animation: none; scale: 1 1.15 }
+.cursor.airborne path { translate: 0 3px }
+
+@keyframes land { from { scale: 1 0.5 } }

@@ -1,0 +1,98 @@
+// The teleprompter's screen, where the game is played.
+import ./rules/cursor { Cursor, pixel }
+import ./rules/game { Landing, line_y }
+import ./rules/line { Platform, line_width }
+import ./rules/scroll { screen_height }
+import ./show
+
+const slab_height = 32
+
+// The lines above this one have left the screen.
+live first_shown = max(0, (show.run.scroll.top / pixel - line_y(0)) / game.line_spacing)
+live next_index = show.run.next_index
+live is_standing = show.run.cursor.footing is not none
+
+fn to_pixels(units: Int) -> F64 { F64(units) / F64(pixel) }
+
+pub view Screen() {
+  <svg
+    class="screen"
+    viewBox="0 0 {line_width} {screen_height}"
+    role="img"
+    aria-label="The teleprompter"
+  >
+    <g class="script" transform="translate(0 {-to_pixels(show.run.scroll.top)})">
+      <CueMark/>
+      for landing in show.run.landings {
+        if landing.line_index >= @first_shown { <ReadWord landing={landing}/> }
+      }
+      for index in @next_index..show.run.lines.size { <UnreadLine index={index}/> }
+      <Player player={show.run.cursor}/>
+    </g>
+  </svg>
+}
+
+view CueMark() {
+  span = game.cue_mark
+
+  if @next_index == 0 and @is_standing {
+    <rect class="cue-mark" x={span.left} y={game.cue_mark_y} width={span.width()} height="8"/>
+  }
+}
+
+view UnreadLine(index: Int) {
+  <g class="line" class.next={index == @next_index} transform="translate(0 {line_y(index)})">
+    for platform in show.run.lines[index].platforms key platform.column {
+      <g class="word"><Slab platform={platform}/><Letters platform={platform}/></g>
+    }
+  </g>
+}
+
+// A word loses its slab once the cursor leaves it, since it can't be landed on again.
+view ReadWord(landing: Landing) {
+  live is_underfoot = @is_standing and landing.line_index == @next_index - 1
+
+  <g
+    class="read"
+    class.underfoot={@is_underfoot}
+    class.stumble={landing.said.is_stumble}
+    transform="translate(0 {line_y(landing.line_index)})"
+  >
+    if @is_underfoot { <Slab platform={landing.platform}/> }
+    <Letters platform={landing.platform}/>
+  </g>
+}
+
+// A slab has square corners and no outline or glow, which would each blur where it ends.
+view Slab(platform: Platform) {
+  span = platform.span()
+
+  <rect x={span.left} width={span.width()} height={slab_height}/>
+}
+
+// The letters are fitted to the platform, so it's as wide as they look in whatever font they get.
+view Letters(platform: Platform) {
+  span = platform.span()
+
+  <text x={span.left} y="25" textLength={span.width()} lengthAdjust="spacingAndGlyphs">
+    {platform.word.text}
+  </text>
+}
+
+view Player(player: Cursor) {
+  <g
+    class="cursor"
+    class.airborne={player.footing is none}
+    transform="translate({to_pixels(player.x)} {to_pixels(player.y)})"
+  >
+    <g class="figure">
+      <rect
+        x={-cursor.half_width}
+        y={-cursor.height}
+        width={2 * cursor.half_width}
+        height={cursor.height}
+      />
+      <path d="M-2.5 -20v4M2.5 -20v4"/>
+    </g>
+  </g>
+}

@@ -1,9 +1,10 @@
 // Ahead of the Newsreader: jump down a runaway teleprompter, and try to make sense.
+import ./keys
 import ./prompter
 import ./show
 
 view Page() {
-  <main class="dark">
+  <main class="dark" on.keydown={keys.press(event)} on.keyup={keys.release(event)}>
     <header><h1>"Ahead of the Newsreader"</h1></header>
     <section class="prompter" aria-label="Prompter">
       <prompter.Screen/>

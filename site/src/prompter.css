@@ -2,6 +2,8 @@
   display: block;
   width: 100%;
   background: radial-gradient(circle at 50% 55%, #0d1424, #04060b 80%);
+  cursor: crosshair;
+  touch-action: none;
   user-select: none;
   -webkit-user-select: none;
 }
@@ -22,7 +24,7 @@ text {
 .read.stumble { fill: var(--bad) }
 .read.underfoot text { fill: var(--ink) }
 
-.cursor rect { fill: var(--amber) }
+.aim, .cursor rect { fill: var(--amber) }
 .cursor path { stroke: var(--ink); stroke-width: 2.2; stroke-linecap: round }
 .cursor .figure { animation: land 0.2s ease-out }
 .cursor.airborne .figure { animation: none; scale: 1 1.15 }

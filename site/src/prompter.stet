@@ -1,11 +1,9 @@
 // The teleprompter's screen, where the game is played.
 import ./rules/cursor { Cursor, pixel }
-import ./rules/game { Landing, line_y }
+import ./rules/game { Landing, line_y, slab_height }
 import ./rules/line { Platform, line_width }
 import ./rules/scroll { screen_height }
 import ./show
-
-const slab_height = 32
 
 // The lines above this one have left the screen.
 live first_shown = max(0, (show.run.scroll.top / pixel - line_y(0)) / game.line_spacing)
@@ -14,12 +12,22 @@ live is_standing = show.run.cursor.footing is not none
 
 fn to_pixels(units: Int) -> F64 { F64(units) / F64(pixel) }
 
+// The event gives pixels of the window, and the screen may be drawn at any size.
+fn aim_at(event: PointerEvent) {
+  if event.button != 0 { return }
+  scale = F64(line_width) / event.width
+  x = (event.x * scale).round().to_int_clamped(0, line_width)
+  y = (event.y * scale).round().to_int_clamped(0, screen_height)
+  show.aim(x, y)
+}
+
 pub view Screen() {
   <svg
     class="screen"
     viewBox="0 0 {line_width} {screen_height}"
     role="img"
     aria-label="The teleprompter"
+    on.pointerdown={aim_at(event)}
   >
     <g class="script" transform="translate(0 {-to_pixels(show.run.scroll.top)})">
       <CueMark/>
@@ -27,6 +35,9 @@ pub view Screen() {
         if landing.line_index >= @first_shown { <ReadWord landing={landing}/> }
       }
       for index in @next_index..show.run.lines.size { <UnreadLine index={index}/> }
+      for aim in show.player.aims {
+        <path class="aim" d="M{aim.x} {line_y(aim.line_index) - 3}l-7 -11h14z"/>
+      }
       <Player player={show.run.cursor}/>
     </g>
   </svg>

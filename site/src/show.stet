@@ -1,5 +1,6 @@
 // The state of the page: the run that's being played, and the loop that drives it.
-import ./rules/cursor { Input }
+import ./rules/controls { Controls, Side }
+import ./rules/cursor { pixel }
 import ./rules/game { Game }
 
 pub type Phase = standing_by | on_air | off_air
@@ -9,12 +10,25 @@ const longest_frame_ms = 100
 
 pub var phase = Phase.standing_by
 pub var run = new_run()
+pub var player = Controls()
 
 fn new_run() -> Game { Game(Random.below(1_000_000_000)) }
 
 pub fn go_live() {
   if @phase == :off_air { @run = new_run() }
+  @player = Controls()
   @phase = :on_air
+}
+
+pub fn hold(side: Side) { @player.hold(side) }
+
+pub fn release(side: Side) { @player.release(side) }
+
+pub fn jump() { @player.jump() }
+
+// Aims at a point of the screen.
+pub fn aim(x: Int, y: Int) {
+  if @phase == :on_air { @player.aim(x, y + @run.scroll.top / pixel) }
 }
 
 task roll {
@@ -31,5 +45,5 @@ task roll {
 }
 
 fn play(ms: Int) {
-  for _ in 0..ms { _ = @run.step(Input {}) }
+  for _ in 0..ms { _ = @run.step(@player.next_input(@run)) }
 }

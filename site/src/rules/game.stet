@@ -7,6 +7,7 @@ import ./scroll { Scroll, screen_height }
 import ./writer { Writer }
 
 pub const line_spacing = 84
+pub const slab_height = 32
 
 // The cursor starts on a plain bar above the first line, since a word would have to be read out.
 pub const cue_mark = Span { left: 272, right: 368 }
@@ -17,6 +18,13 @@ claim line.line_width * cursor.glide_speed < line_spacing * cursor.run_speed
 
 // How far down the script the top of a line is, in pixels.
 pub fn line_y(index: Int) -> Int { cue_mark_y + (index + 1) * line_spacing }
+
+// The line whose words are nearest to this height.
+pub fn line_near(y: Int) -> Int {
+  claim (y - (line_y(result) + slab_height / 2)).abs() <= line_spacing / 2
+
+  (y - line_y(0) + (line_spacing - slab_height) / 2).floor_div(line_spacing)
+}
 
 pub data Landing { key line_index: Int, platform: Platform, said: Said }
 

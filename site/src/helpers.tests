@@ -1,0 +1,60 @@
+// Plays the page as a person would, by reading the words on the screen.
+import test_tabs { BrowserTab, css, open_tab, wait }
+import ./rules/grammar { Part }
+import ./rules/lexicon
+
+pub fn start() -> BrowserTab {
+  tab = open_tab("/")
+  tab.set_frame_rate(20)
+  tab.click("Go live")
+  tab
+}
+
+pub fn number(tab: BrowserTab, selector: Str, name: Str) -> F64 {
+  tab.attribute(css(selector), name)?.to_float() else panic("that isn't a number")
+}
+
+// Reads a transform of the form "translate(X Y)".
+pub fn offset(tab: BrowserTab, selector: Str) -> (F64, F64) {
+  transform = tab.attribute(css(selector), "transform") else panic("it has no transform")
+  inside = transform.replace("translate(", "").replace(")", "")
+  numbers = inside.words().list().filter_map(text => text.to_float())
+  (numbers[0], numbers[1])
+}
+
+pub fn next_words(tab: BrowserTab) -> List<Text> { tab.texts(css(".next .word text")) }
+
+// The left and right edges of a slab on the next line, as they're drawn.
+pub fn slab_edges(tab: BrowserTab, position: Int) -> (F64, F64) {
+  slab = ".next .word:nth-child({position + 1}) rect"
+  left = number(tab, slab, "x")
+  (left, left + number(tab, slab, "width"))
+}
+
+pub fn next_line_y(tab: BrowserTab) -> F64 {
+  offset(tab, ".line.next").1 + offset(tab, ".script").1 + 16.0
+}
+
+// Clicks the next line at `x`, and waits until the cursor has reached that line.
+pub fn jump_at(tab: BrowserTab, x: F64) {
+  before = offset(tab, ".line.next")
+  tab.point_at(css(".screen"), x, next_line_y(tab))
+  tab.pointer_down()
+  tab.pointer_up()
+  expect test_tabs.becomes_true(3s, () => offset(tab, ".line.next") != before)
+}
+
+// Lands on a word of the first of these parts that the next line has, and gives its text.
+pub fn land_on(tab: BrowserTab, parts: [Part]) -> Text {
+  words = next_words(tab)
+  for part in parts {
+    position = words.find_where(text => part_of(text) == part) else continue
+    (left, right) = slab_edges(tab, position)
+    jump_at(tab, (left + right) / 2.0)
+    return words[position]
+  }
+
+  panic("the line has no such word")
+}
+
+pub fn part_of(text: Str) -> Part { lexicon.look_up(text)?.part else panic("that isn't a word") }

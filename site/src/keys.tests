@@ -1,0 +1,40 @@
+import test_tabs { css, wait }
+import ./helpers { offset, start }
+
+with test_tabs
+
+test "a held key runs the cursor off the edge and glides, and letting go drops it" {
+  (key, sign) = each(("left", -1.0), ("a", -1.0), ("right", 1.0), ("d", 1.0))
+  tab = start()
+  tab.key_down(key)
+  wait(600ms)
+  (x, y) = offset(tab, ".cursor")
+  expect (x - 320.0) * sign > 200.0 and y < 260.0
+  tab.key_up(key)
+  wait(500ms)
+  expect offset(tab, ".cursor").0 == x and offset(tab, ".cursor").1 >= 324.0
+}
+
+test "Down, S and Space each jump straight down" {
+  tab = start()
+  tab.press(each("down", "s", "space"))
+  wait(600ms)
+  expect offset(tab, ".cursor").0 == 320.0 and offset(tab, ".cursor").1 >= 324.0
+}
+
+test "a jump key that's held down jumps once" {
+  tab = start()
+  tab.key_down("down")
+  wait(2s)
+  tab.key_repeat("down")
+  wait(1s)
+  expect tab.count(css(".read")) == 1
+}
+
+test "keys that are pressed before the run don't carry into it" {
+  tab = test_tabs.open_tab("/")
+  tab.press("down")
+  tab.click("Go live")
+  wait(1s)
+  expect offset(tab, ".cursor") == (320.0, 240.0)
+}

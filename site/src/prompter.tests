@@ -1,0 +1,61 @@
+import test_tabs { css, open_tab, wait }
+import ./helpers { jump_at, land_on, next_line_y, next_words, slab_edges, start }
+
+with test_tabs
+
+test "the script holds still until the player goes live" {
+  tab = open_tab("/")
+  at_rest = tab.attribute(css(".script"), "transform")
+  wait(5s)
+  expect tab.attribute(css(".script"), "transform") == at_rest
+  tab.click("Go live")
+  wait(3s)
+  expect tab.attribute(css(".script"), "transform") != at_rest
+}
+
+test "in a real browser, each word is as wide as its slab, at a cell for each letter" {
+  tab = open_tab("/")
+  tab.resize(each(1280, 390), 800)
+  tab.click("Go live")
+  cell = tab.bounding_box(css(".screen")).width / 40.0
+  slabs = tab.bounding_boxes(css(".word rect"))
+  letters = tab.bounding_boxes(css(".word text"))
+  words = tab.texts(css(".word text"))
+  expect words.size > 20
+  for i, word in words {
+    expect (slabs[i].width - cell * F64(word.size)).abs() < 0.1
+    expect (letters[i].x - slabs[i].x).abs() < 1.0
+    expect (letters[i].width - slabs[i].width).abs() < 1.0
+  }
+}
+
+test "the cursor lands if it overlaps the slab that's drawn, and misses if it doesn't" {
+  tab = start()
+  word = next_words(tab)[1]
+  (left, right) = slab_edges(tab, 1)
+  reach = helpers.number(tab, ".cursor rect", "width") / 2.0
+  overlap = each(1.0, 0.0)
+  jump_at(tab, each(left - reach + overlap, right + reach - overlap))
+  expect tab.texts(css(".read text")) == if overlap > 0.0 { [word] } else { [] }
+}
+
+test "a word that breaks the grammar is marked, and a spent one has no slab" {
+  tab = start()
+  wrong = land_on(tab, [:verb])
+  right = land_on(tab, [:noun, :adjective])
+  expect tab.texts(css(".read text")) == [wrong, right]
+  expect tab.texts(css(".read.stumble text")) == [wrong]
+  expect tab.count(css(".read rect")) == 1
+}
+
+test "a tap lands on a word, on a phone" {
+  tab = start()
+  tab.resize(390, 800)
+  word = next_words(tab)[2]
+  (left, right) = slab_edges(tab, 2)
+  tab.finger_down(css(".screen"), (left + right) / 2.0, next_line_y(tab))
+  tab.finger_up()
+  expect tab.count(css(".aim")) == 1
+  wait(2s)
+  expect tab.texts(css(".read text")) == [word] and tab.count(css(".aim")) == 0
+}

@@ -58,3 +58,26 @@ pub fn land_on(tab: BrowserTab, parts: [Part]) -> Text {
 }
 
 pub fn part_of(text: Str) -> Part { lexicon.look_up(text)?.part else panic("that isn't a word") }
+
+// Lands on a noun or a name, after as many adjectives as it takes to come to one.
+pub fn name_something(tab: BrowserTab) -> List<Text> {
+  var words = List<Text>()
+  loop {
+    word = land_on(tab, [:noun, :proper_name, :adjective])
+    words.push(word)
+    if part_of(word) != :adjective { return words }
+  }
+}
+
+// Plays the shortest story that it can without a stumble, and gives its words.
+pub fn tell_story(tab: BrowserTab) -> List<Text> {
+  var words = name_something(tab)
+  words.push(land_on(tab, [:verb]))
+  loop {
+    words.append(name_something(tab))
+    joint = land_on(tab, [:ending, :preposition, :conjunction])
+    words.push(joint)
+    if part_of(joint) == :ending { return words }
+    if part_of(joint) == :conjunction { return words + tell_story(tab) }
+  }
+}

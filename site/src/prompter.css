@@ -13,16 +13,21 @@ text {
   text-rendering: geometricPrecision;
 }
 
+.direction { fill: var(--dim); font-size: 22px; font-weight: 400; text-anchor: middle }
 .cue-mark { fill: var(--paper) }
 
 .word rect { fill: #28324b; transition: fill 0.12s }
 .word text { fill: #c3cce0; transition: fill 0.12s }
 .next .word rect { fill: var(--paper) }
+.next .suggested rect { fill: var(--good) }
 .next .word text { fill: var(--ink) }
 
 .read { fill: var(--good) }
 .read.stumble { fill: var(--bad) }
 .read.underfoot text { fill: var(--ink) }
+
+.award { fill: var(--amber); font-size: 18px; text-anchor: middle; animation: rise 1s ease-in forwards }
+.award.stumble { fill: var(--bad) }
 
 .aim, .cursor rect { fill: var(--amber) }
 .cursor path { stroke: var(--ink); stroke-width: 2.2; stroke-linecap: round }
@@ -31,3 +36,4 @@ text {
 .cursor.airborne path { translate: 0 3px }
 
 @keyframes land { from { scale: 1 0.5 } }
+@keyframes rise { to { translate: 0 -10px; fill-opacity: 0 } }

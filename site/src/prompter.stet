@@ -1,6 +1,7 @@
 // The teleprompter's screen, where the game is played.
 import ./rules/cursor { Cursor, pixel }
 import ./rules/game { Landing, line_y, slab_height }
+import ./rules/grammar { can_continue }
 import ./rules/line { Platform, line_width }
 import ./rules/scroll { screen_height }
 import ./show
@@ -9,6 +10,9 @@ import ./show
 live first_shown = max(0, (show.run.scroll.top / pixel - line_y(0)) / game.line_spacing)
 live next_index = show.run.next_index
 live is_standing = show.run.cursor.footing is not none
+
+// The player is shown which words fit until they've finished a story.
+live is_coaching = show.run.bulletin.finished_stories() == 0
 
 fn to_pixels(units: Int) -> F64 { F64(units) / F64(pixel) }
 
@@ -38,12 +42,18 @@ pub view Screen() {
       for aim in show.player.aims {
         <path class="aim" d="M{aim.x} {line_y(aim.line_index) - 3}l-7 -11h14z"/>
       }
+      if show.run.landings.last() is some(latest) {
+        <Award key={latest.line_index} landing={latest}/>
+      }
       <Player player={show.run.cursor}/>
     </g>
   </svg>
 }
 
 view CueMark() {
+  <text class="direction" x="50%" y="120">"[ JUMP DOWN TO A WORD ]"</text>
+  <text class="direction" x="50%" y="156">"[ FIRST STORY ONLY: GREEN WORDS FIT ]"</text>
+
   span = game.cue_mark
 
   if @next_index == 0 and @is_standing {
@@ -54,7 +64,10 @@ view CueMark() {
 view UnreadLine(index: Int) {
   <g class="line" class.next={index == @next_index} transform="translate(0 {line_y(index)})">
     for platform in show.run.lines[index].platforms key platform.column {
-      <g class="word"><Slab platform={platform}/><Letters platform={platform}/></g>
+      fits = can_continue(show.run.bulletin.stage, platform.word.part)
+      <g class="word" class.suggested={@is_coaching and index == @next_index and fits}>
+        <Slab platform={platform}/><Letters platform={platform}/>
+      </g>
     }
   </g>
 }
@@ -87,6 +100,19 @@ view Letters(platform: Platform) {
 
   <text x={span.left} y="25" textLength={span.width()} lengthAdjust="spacingAndGlyphs">
     {platform.word.text}
+  </text>
+}
+
+view Award(landing: Landing) {
+  x = landing.platform.span().middle().clamp(40, line_width - 40)
+
+  <text
+    class="award"
+    class.stumble={landing.said.is_stumble}
+    x={x}
+    y={line_y(landing.line_index) - 32}
+  >
+    if landing.said.is_stumble { "FASTER!" } else { "+{landing.viewers_won.with_commas()}" }
   </text>
 }
 

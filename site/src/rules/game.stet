@@ -3,6 +3,7 @@ import ./bulletin { Bulletin, Said }
 import ./cursor { Cursor, Input, pixel }
 import ./grammar { can_continue }
 import ./line { Line, Platform, Span }
+import ./ratings { Ratings }
 import ./scroll { Scroll, screen_height }
 import ./writer { Writer }
 
@@ -26,7 +27,7 @@ pub fn line_near(y: Int) -> Int {
   (y - line_y(0) + (line_spacing - slab_height) / 2).floor_div(line_spacing)
 }
 
-pub data Landing { key line_index: Int, platform: Platform, said: Said }
+pub data Landing { key line_index: Int, platform: Platform, said: Said, viewers_won: Int }
 
 // `next_index` is the first line that the cursor hasn't yet reached. Those above it are spent.
 pub type Game {
@@ -37,6 +38,7 @@ pub type Game {
   pub readonly scroll: Scroll = Scroll(),
   pub readonly landings: List<Landing> = [],
   pub readonly bulletin: Bulletin = Bulletin(),
+  pub readonly ratings: Ratings = Ratings(),
 }
   // She has said exactly the words that were landed on, in order.
   claim @bulletin.said == @landings.map(landing => landing.said)
@@ -97,6 +99,7 @@ pub fn Game.step(edit self, input: Input) -> Landing? {
   touched = @lines[index].platforms.first_where(platform => @cursor.is_over(platform.span()))
   @next_index += 1
   @lines.push(@writer.next_line())
+  if touched is none { @ratings.break_streak() }
   @land(index, try touched)
 }
 
@@ -107,7 +110,7 @@ fn Game.land(edit self, line_index: Int, platform: Platform) -> Landing {
   said = @bulletin.say(platform.word)
   if said.is_stumble { @scroll.speed_up() }
   if said.ends_story() { @scroll.take_breath() }
-  landing = Landing { line_index, platform, said }
+  landing = Landing { line_index, platform, said, viewers_won: @ratings.hear(said) }
   @landings.push(landing)
   landing
 }

@@ -1,0 +1,50 @@
+.gauges {
+  display: grid;
+  grid-template-columns: 3fr 2fr 2fr;
+  gap: 1px;
+  margin: 0;
+  overflow: hidden;
+  border-radius: 12px;
+}
+
+.gauges div { padding: 0.6rem 1rem; background: #ffffff10 }
+
+dt, .hint b {
+  color: var(--dim);
+  font-size: 0.7rem;
+  font-weight: 700;
+  letter-spacing: 0.12em;
+  text-transform: uppercase;
+}
+
+dd { margin: 0; font: 700 1.9rem/1.2 var(--font-prompter); transform-origin: left }
+.rising { color: var(--amber); animation: swell 0.5s }
+.jolted { animation: swell 0.5s, redden 1.2s }
+
+.hint {
+  display: flex;
+  align-items: center;
+  justify-content: center;
+  gap: 0.75rem;
+  height: 2.5rem;
+  margin: 0;
+  border-top: 1px solid #ffffff20;
+  color: var(--amber);
+  font-size: clamp(0.7rem, 3.8cqw, 1.1rem);
+  font-weight: 600;
+}
+
+@keyframes swell { from { scale: 1.4 } }
+@keyframes redden { 0%, 50% { color: var(--bad) } }
+
+@media (orientation: portrait), (max-height: 500px) {
+  .gauges div {
+    display: flex;
+    align-items: baseline;
+    justify-content: space-between;
+    padding: 0.35rem 0.6rem;
+  }
+
+  dt { font-size: 0.6rem; letter-spacing: 0.06em }
+  dd { font-size: 1rem; transform-origin: right }
+}

@@ -1,0 +1,35 @@
+// The figures and the hint that go with a run.
+import ./rules/grammar { Stage }
+import ./rules/scroll
+import ./show
+
+table wanted(stage: Stage) -> Str {
+  :start                                  => "Start a story. Who’s it about?"
+  :subject_due or :object_due             => "Who or what?"
+  :subject_begun or :object_begun         => "A noun, or an adjective first"
+  :subject_described or :object_described => "A noun, a name or another adjective"
+  :verb_due                               => "A verb. What do they do?"
+  :complete                               => "End the sentence, or keep it going"
+}
+
+live viewers = show.run.ratings.viewers
+live multiplier = show.run.ratings.multiplier
+live speed = F64(show.run.scroll.speed) / F64(scroll.first_speed)
+live stumbles = show.run.bulletin.stumbles()
+
+// A figure that has a key is drawn afresh when that changes, which plays its animation.
+pub view Gauges() {
+  <dl class="gauges">
+    <div><dt>"Viewers"</dt><dd>{@viewers.with_commas()}</dd></div>
+    <div>
+      <dt>"Streak"</dt><dd key={@multiplier} class.rising={@multiplier > 1}>"×{@multiplier}"</dd>
+    </div>
+    <div>
+      <dt>"Speed"</dt><dd key={@stumbles} class.jolted={@stumbles > 0}>{@speed.to_fixed(1)}</dd>
+    </div>
+  </dl>
+}
+
+pub view Hint() {
+  <p class="hint"><b>"Next"</b><span>{wanted(show.run.bulletin.stage)}</span></p>
+}

@@ -1,0 +1,43 @@
+import test_tabs { BrowserTab, css }
+import ./helpers { jump_at, land_on, next_words, part_of, slab_edges, start, tell_story }
+
+with test_tabs
+
+fn figures(tab: BrowserTab) -> List<Text> { tab.texts(css(".gauges dd")) }
+
+test "a stumble wins nobody, and raises the speed" {
+  tab = start()
+  expect figures(tab) == ["0", "×1", "1.0"]
+  _ = land_on(tab, [:verb])
+  expect figures(tab) == ["0", "×1", "1.2"]
+}
+
+test "a story wins viewers and starts a streak, which a missed line ends" {
+  tab = start()
+  won = tell_story(tab).sum(word => 1100 - 100 * word.size)
+  expect figures(tab)[..2] == [won.with_commas(), "×2"]
+
+  doubled = 2200 - 200 * land_on(tab, [:noun, :adjective]).size
+  expect figures(tab)[0] == (won + doubled).with_commas()
+  expect tab.texts(css(".award")) == ["+{doubled.with_commas()}"]
+
+  jump_at(tab, slab_edges(tab, 0).1 + 16.0)
+  expect figures(tab)[1] == "×1"
+}
+
+test "the hint follows the sentence, and a stumble leaves it as it was" {
+  tab = start()
+  _ = land_on(tab, [:verb])
+  expect tab.is_visible("Start a story. Who’s it about?")
+  _ = helpers.name_something(tab)
+  expect tab.is_visible("A verb. What do they do?")
+}
+
+test "the words that fit are picked out, for the first story only" {
+  tab = start()
+  openings = next_words(tab)
+    .filter(word => part_of(word) is not :verb | :preposition | :conjunction | :ending)
+  expect tab.texts(css(".suggested text")) == openings
+  _ = tell_story(tab)
+  expect tab.count(css(".suggested")) == 0
+}

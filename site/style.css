@@ -13,10 +13,7 @@
   --dim: #9aa7c4;
 }
 
-body {
-  background: radial-gradient(ellipse at 30% 0, #1a2850, #0a0f1f 70%) fixed #0a0f1f;
-  color: var(--paper);
-}
+body { background: var(--ink) }
 
 @media (prefers-reduced-motion: reduce) {
   * { animation: none !important; transition: none !important }

@@ -1,7 +1,7 @@
 .screen {
   display: block;
   width: 100%;
-  background: radial-gradient(circle at 50% 55%, #0d1424, #04060b 80%);
+  background: radial-gradient(circle at 50% 55%, #0d1424, #04060b 65%);
   cursor: crosshair;
   touch-action: none;
   user-select: none;

@@ -1,4 +1,5 @@
 // The state of the page: the run that's being played, and the loop that drives it.
+import ./delivery
 import ./rules/controls { Controls, Side }
 import ./rules/cursor { pixel }
 import ./rules/game { Game }
@@ -45,5 +46,7 @@ task roll {
 }
 
 fn play(ms: Int) {
-  for _ in 0..ms { _ = @run.step(@player.next_input(@run)) }
+  for _ in 0..ms {
+    if @run.step(@player.next_input(@run)) is some(landing) { delivery.read_out(landing.said) }
+  }
 }

@@ -1,0 +1,77 @@
+// The broadcast, as the viewers at home see it.
+import ./delivery
+import ./newsreader { Mood, Newsreader }
+import ./show
+
+// She gets nervous as the cursor comes this close to the top of the prompter, in pixels.
+const worrying_depth = 190
+const panicking_depth = 100
+
+live mood = current_mood()
+
+fn current_mood() -> Mood {
+  if delivery.saying is some(said) {
+    if said.is_stumble { return :stumbling }
+    if said.ends_story() { return :pleased }
+  }
+
+  match show.phase {
+    :off_air => :mortified
+    :on_air if show.run.depth() < panicking_depth => :panicked
+    :on_air if show.run.depth() < worrying_depth => :worried
+    else => :calm
+  }
+}
+
+pub view Studio() {
+  <section class="studio" aria-label="Studio">
+    <svg
+      viewBox="0 0 600 340"
+      preserveAspectRatio="xMidYMax meet"
+      role="img"
+      aria-label="The newsreader is {@mood.name}"
+    >
+      <Backdrop/>
+      <g transform="translate(165 158)">
+        <Newsreader
+          mood={@mood}
+          is_talking={delivery.saying is not none}
+          stumbles={show.run.bulletin.stumbles()}
+        />
+      </g>
+      <SpeechBubble/>
+    </svg>
+    <p class="lamp" class.lit={show.phase == :on_air}>{lamp_text(show.phase)}</p>
+  </section>
+}
+
+table lamp_text(phase: show.Phase) -> Str {
+  :standing_by => "STAND BY"
+  :on_air      => "LIVE"
+  :off_air     => "OFF AIR"
+}
+
+// The skyline runs far past the viewBox, to fill a studio of any shape.
+view Backdrop() {
+  for i in 0..44 {
+    x = i * 46 - 700
+    top = 160 + i * i * 37 % 110
+    <rect class="tower" x={x} y={top} width="42" height="200"/>
+    <path
+      class="windows"
+      d="M{x + 12} {top + 12}V340M{x + 30} {top + 26}V340"
+      stroke-dasharray="5 9 5 {9 + i % 3 * 14}"
+    />
+  }
+}
+
+view SpeechBubble() {
+  said = delivery.saying else return
+
+  <g class="bubble" class.stumble={said.is_stumble}>
+    <path d="M316 252h248q12 0 12 12v42q0 12 -12 12h-262q-12 0 -12 -12v-36l-48 -52z"/>
+    <text x="433" y="296">
+      if said.is_stumble { "ER… {said.word.text}" } else { {said.word.text} }
+    </text>
+  </g>
+}

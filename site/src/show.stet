@@ -13,6 +13,9 @@ pub var phase = Phase.standing_by
 pub var run = new_run()
 pub var player = Controls()
 
+// The bulletin that the studio is showing.
+pub live aired = @run.bulletin
+
 fn new_run() -> Game { Game(Random.below(1_000_000_000)) }
 
 pub fn go_live() {

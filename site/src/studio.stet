@@ -1,4 +1,5 @@
 // The broadcast, as the viewers at home see it.
+import ./captions { Headline, Inset, Ticker }
 import ./delivery
 import ./newsreader { Mood, Newsreader }
 import ./show
@@ -36,11 +37,14 @@ pub view Studio() {
         <Newsreader
           mood={@mood}
           is_talking={delivery.saying is not none}
-          stumbles={show.run.bulletin.stumbles()}
+          stumbles={show.aired.stumbles()}
         />
       </g>
+      <Inset aired={show.aired}/>
       <SpeechBubble/>
     </svg>
+    <Headline aired={show.aired}/>
+    <Ticker aired={show.aired}/>
     <p class="lamp" class.lit={show.phase == :on_air}>{lamp_text(show.phase)}</p>
   </section>
 }

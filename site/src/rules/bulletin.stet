@@ -11,6 +11,28 @@ pub data Story { said: List<Said> = [] }
 
 pub fn Story.is_finished(self) -> Bool { @said.last()?.ends_story() else false }
 
+// As many of the last words as fit in this many letters, counting the spaces between them.
+pub fn Story.tail(self, letters: Int) -> Story {
+  var from = @said.size
+  while from > 0 and @said[from - 1..].sum(said => said.word.text.size + 1) <= letters + 1 {
+    from -= 1
+  }
+
+  Story { said: @said[from..] }
+}
+
+// The pictures of the last few things that the story is about, each just once.
+pub fn Story.last_pictures(self, count: Int) -> List<Text> {
+  var pictures = List<Text>()
+  for said in reverse @said {
+    picture = said.word.picture
+    if said.is_stumble or picture.is_empty() or pictures.has(picture) { continue }
+    if pictures.size < count { pictures.insert(0, picture) }
+  }
+
+  pictures
+}
+
 pub type Bulletin { pub readonly said: List<Said> = [], pub readonly stage: Stage = :start }
 
 pub fn Bulletin.new() -> Bulletin {

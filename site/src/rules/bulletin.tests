@@ -22,3 +22,13 @@ test "the transcript splits back into the words that were said" (picks: List<u16
   for word in words { _ = spoken.say(word) }
   expect spoken.transcript().replace("\n", " ") == words.map(word => word.text).join(" ")
 }
+
+test "a story's tail is whole words" {
+  story = bulletin_of("PIG WEDS NASA").stories()[0]
+  expect [3, 4, 8, 9, 12, 13].map(letters => story.tail(letters).said.size) == [0, 1, 1, 2, 2, 3]
+}
+
+test "a stumble gets no picture" {
+  story = bulletin_of("PIG ON COW WEDS NASA HEN").stories()[0]
+  expect story.last_pictures(2) == ["🐄", "🚀"]
+}

@@ -52,7 +52,8 @@ h1 b { padding: 0 0.3em; background: var(--news-red); color: #fff; font-weight: 
   box-shadow: 0 0 0 1px #ffffff28, 0 20px 50px #0008;
 }
 
-.cover { position: absolute; inset: 0; display: grid; place-content: center }
+/* The screen gives the prompter its size, even while a card covers it. */
+.covered { visibility: hidden }
 
 @media (orientation: portrait) {
   main {

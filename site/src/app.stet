@@ -1,9 +1,12 @@
 // Ahead of the Newsreader: jump down a runaway teleprompter, and try to make sense.
+import widgets/toasts
+import ./cards { TestCard, TitleCard }
 import ./gauges { Gauges, Hint }
 import ./keys
 import ./prompter
 import ./show
 import ./studio { Studio }
+import ./transcript { Transcript }
 
 view Page() {
   <div class="page dark" on.keydown={keys.press(event)} on.keyup={keys.release(event)}>
@@ -12,14 +15,15 @@ view Page() {
       <Studio/>
       <Gauges/>
       <section class="prompter" aria-label="Prompter">
-        <prompter.Screen/>
-        <Hint/>
-        if show.phase != :on_air {
-          <div class="cover">
-            <button class="primary" autofocus on.click={show.go_live()}>"Go live"</button>
-          </div>
+        <div class.covered={show.phase != :on_air}><prompter.Screen/><Hint/></div>
+        match show.phase {
+          :standing_by => <TitleCard/>
+          :on_air => {}
+          :cut_off => <TestCard/>
+          :off_air => <Transcript spoken={show.run.bulletin}/>
         }
       </section>
     </main>
+    <toasts.ToastList/>
   </div>
 }

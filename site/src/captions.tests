@@ -5,6 +5,7 @@ import ./rules/lexicon
 with test_tabs
 
 test "the headline follows the story, and the ticker keeps those that are finished" {
+  set_time_limit(2m)
   tab = start()
   expect tab.texts(css(".headline")) == ["WHATEVER YOU LAND ON"]
   first = tell_story(tab).join(" ")

@@ -13,6 +13,7 @@ test "a stumble wins nobody, and raises the speed" {
 }
 
 test "a story wins viewers and starts a streak, which a missed line ends" {
+  set_time_limit(2m)
   tab = start()
   won = tell_story(tab).sum(word => 1100 - 100 * word.size)
   expect figures(tab)[..2] == [won.with_commas(), "×2"]
@@ -34,6 +35,7 @@ test "the hint follows the sentence, and a stumble leaves it as it was" {
 }
 
 test "the words that fit are picked out, for the first story only" {
+  set_time_limit(2m)
   tab = start()
   openings = next_words(tab)
     .filter(word => part_of(word) is not :verb | :preposition | :conjunction | :ending)

@@ -7,6 +7,7 @@ pub fn start() -> BrowserTab {
   tab = open_tab("/")
   tab.set_frame_rate(20)
   tab.click("Go live")
+  wait(400ms)
   tab
 }
 
@@ -80,4 +81,10 @@ pub fn tell_story(tab: BrowserTab) -> List<Text> {
     if part_of(joint) == :ending { return words }
     if part_of(joint) == :conjunction { return words + tell_story(tab) }
   }
+}
+
+// Lets the cursor be carried off the top, and waits for the transcript.
+pub fn finish(tab: BrowserTab) {
+  tab.set_frame_rate(10)
+  expect test_tabs.becomes_true(30s, () => tab.is_visible("Tonight’s bulletin"))
 }

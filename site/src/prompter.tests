@@ -59,3 +59,15 @@ test "a tap lands on a word, on a phone" {
   wait(2s)
   expect tab.texts(css(".read text")) == [word] and tab.count(css(".aim")) == 0
 }
+
+test "a double click on Go live doesn't aim at the word that's under the button" {
+  tab = open_tab("/")
+  tab.hover("Go live")
+  for _ in 0..2 {
+    tab.pointer_down()
+    tab.pointer_up()
+    wait(150ms)
+  }
+
+  expect tab.is_visible("LIVE") and tab.count(css(".aim")) == 0
+}

@@ -4,10 +4,11 @@ import ./rules/controls { Controls, Side }
 import ./rules/cursor { pixel }
 import ./rules/game { Game }
 
-pub type Phase = standing_by | on_air | off_air
+pub type Phase = standing_by | on_air | cut_off | off_air
 
 // A frame that comes later than this slows the game down, so that a stall can't end a run.
 const longest_frame_ms = 100
+const double_click_ms = 300
 
 pub var phase = Phase.standing_by
 pub var run = new_run()
@@ -32,7 +33,9 @@ pub fn jump() { @player.jump() }
 
 // Aims at a point of the screen.
 pub fn aim(x: Int, y: Int) {
-  if @phase == :on_air { @player.aim(x, y + @run.scroll.top / pixel) }
+  // The second half of a double click on "Go live" isn't meant for a word.
+  if @phase != :on_air or @run.scroll.elapsed_ms < double_click_ms { return }
+  @player.aim(x, y + @run.scroll.top / pixel)
 }
 
 task roll {
@@ -45,6 +48,15 @@ task roll {
     last_frame = now
   }
 
+  @phase = :cut_off
+}
+
+// The test card soaks up the last clicks of a run, which would otherwise hit the transcript's
+// buttons.
+task show_test_card {
+  run while @phase == :cut_off
+
+  await sleep(1400ms)
   @phase = :off_air
 }
 

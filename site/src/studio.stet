@@ -17,7 +17,7 @@ fn current_mood() -> Mood {
   }
 
   match show.phase {
-    :off_air => :mortified
+    :cut_off | :off_air => :mortified
     :on_air if show.run.depth() < panicking_depth => :panicked
     :on_air if show.run.depth() < worrying_depth => :worried
     else => :calm
@@ -50,9 +50,9 @@ pub view Studio() {
 }
 
 table lamp_text(phase: show.Phase) -> Str {
-  :standing_by => "STAND BY"
-  :on_air      => "LIVE"
-  :off_air     => "OFF AIR"
+  :standing_by         => "STAND BY"
+  :on_air              => "LIVE"
+  :cut_off or :off_air => "OFF AIR"
 }
 
 // The skyline runs far past the viewBox, to fill a studio of any shape.

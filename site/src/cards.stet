@@ -1,0 +1,46 @@
+// The cards that cover the prompter before a run, and as it ends.
+import widgets/shortcuts { KeyCaps }
+import ./show
+
+pub view TitleCard() {
+  <div class="cover">
+    <Demonstration/>
+    <p class="pitch">
+      "You’re the cursor. Jump down the words to stay on screen. "
+      <strong>"She reads out every word you land on,"</strong>
+      " so make a sentence, or she’ll stumble and the scroll will speed up."
+    </p>
+    <button class="primary" autofocus on.click={show.go_live()}>"Go live"</button>
+    <p class="controls">
+      "Click or tap a word to jump to it."
+      <span class="keys">
+        "Or hold "
+        <KeyCaps keys="left"/> " "
+        <KeyCaps keys="right"/>
+        " to run and glide, and let go to drop. "
+        <KeyCaps keys="down"/> " jumps straight down."
+      </span>
+    </p>
+  </div>
+}
+
+const demonstration: [(Str, Int)] = [
+  ("THE", 80), ("TELEPROMPTER", 150), ("HAS", 470), ("BOLTED.", 270),
+]
+
+// The hopping cursor's route is in cards.css, and follows these words.
+view Demonstration() {
+  <svg viewBox="0 0 640 310" role="img" aria-label="The teleprompter has bolted.">
+    for i, (text, x) in demonstration key i {
+      <g class="step" transform="translate({x} {64 + i * 64})" style.animation-delay="{i}s">
+        <rect width={text.size * 24} height="46"/>
+        <text y="37" textLength={text.size * 24} lengthAdjust="spacingAndGlyphs">{text}</text>
+      </g>
+    }
+    <g class="hopper"><rect x="-8" y="-34" width="16" height="34"/><path d="M-3 -26v5M3 -26v5"/></g>
+  </svg>
+}
+
+pub view TestCard() {
+  <div class="cover bars"><p>"We are experiencing technical difficulties"</p></div>
+}

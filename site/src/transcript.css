@@ -1,0 +1,26 @@
+.sheet {
+  position: absolute;
+  inset: 0;
+  display: grid;
+  grid-template: auto minmax(0, 1fr) auto / minmax(0, 1fr);
+  gap: 3cqw;
+  padding: 4cqw 5cqw;
+  outline: none;
+  background: var(--paper);
+  color: var(--ink);
+}
+
+.sheet > * { animation: feed 0.4s ease-out }
+
+header { padding-bottom: 2cqw; border-bottom: 3px double var(--ink) }
+h2 { margin: 0; font-size: 6cqw; font-style: italic; font-weight: 900; text-transform: uppercase }
+header p { margin: 0; color: #565c6e; font-size: max(0.75rem, 2.5cqw) }
+
+.stories { overflow-y: auto; font: 700 max(0.85rem, 3.2cqw) / 1.35 var(--font-prompter) }
+.stories p { margin: 0 0 0.7em; padding-left: 0.7em; border-left: 3px solid var(--news-red) }
+.stories em { font-weight: 400 }
+
+footer { display: flex; flex-wrap: wrap; gap: 1.5cqw }
+button { flex: 1 1 7rem; white-space: nowrap }
+
+@keyframes feed { from { translate: 0 1rem; opacity: 0 } }

@@ -1,0 +1,57 @@
+import test_tabs { css, wait }
+import ./helpers { finish, land_on, next_words, start, tell_story }
+
+with test_tabs
+
+test "the transcript shows and copies exactly the words that were landed on" {
+  set_time_limit(2m)
+  tab = start()
+  wrong = land_on(tab, [:verb])
+  story = tell_story(tab)
+  helpers.jump_at(tab, helpers.slab_edges(tab, 0).1 + 16.0)
+  wait(2s)
+  fallen_on = tab.texts(css(".underfoot text"))[0]
+  finish(tab)
+
+  first = "{wrong} {story.join(" ")}"
+  expect tab.texts(css(".stories p")) == [first, fallen_on]
+  tab.click("Copy text")
+  expect tab.copied() == "{first}\n{fallen_on}" and tab.is_visible("Transcript copied")
+}
+
+test "stumbles are marked, and the tally counts only the stories that were finished" {
+  set_time_limit(2m)
+  tab = start()
+  story = tell_story(tab)
+  wrong = [land_on(tab, [:verb]), land_on(tab, [:verb])]
+  finish(tab)
+  expect tab.texts(css(".stories mark")) == wrong
+  expect tab.texts(css(".tally")) == ["{story.size + 2} words · 1 story · 2 stumbles"]
+}
+
+test "a silent run says so, and has nothing to copy" {
+  tab = start()
+  finish(tab)
+  expect tab.has_text(css(".stories"), "Dead air.") and tab.is_disabled("Copy text")
+}
+
+test "a late press of Space doesn't throw the transcript away" {
+  tab = start()
+  finish(tab)
+  tab.press("space")
+  expect tab.is_visible("Tonight’s bulletin")
+}
+
+test "the next run starts afresh, even if a key was held as the last one ended" {
+  set_time_limit(2m)
+  tab = start()
+  first_line = next_words(tab)
+  _ = land_on(tab, [:verb])
+  expect test_tabs.becomes_true(30s, () => helpers.next_line_y(tab) < 104.0)
+  tab.key_down("left")
+  finish(tab)
+  tab.click("Go live again")
+  wait(1s)
+  expect next_words(tab) != first_line and helpers.offset(tab, ".cursor") == (320.0, 240.0)
+  expect tab.texts(css(".gauges dd")) == ["0", "×1", "1.0"] and tab.count(css(".read")) == 0
+}

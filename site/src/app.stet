@@ -1,17 +1,19 @@
 // Ahead of the Newsreader: jump down a runaway teleprompter, and try to make sense.
 import widgets/toasts
-import ./cards { TestCard, TitleCard }
+import widgets/tooltips
+import ./cards { PauseCard, TestCard, TitleCard }
 import ./gauges { Gauges, Hint }
 import ./keys
 import ./prompter
 import ./show
 import ./studio { Studio }
+import ./toolbar { Toolbar }
 import ./transcript { Transcript }
 
 view Page() {
   <div class="page dark" on.keydown={keys.press(event)} on.keyup={keys.release(event)}>
     <main>
-      <header><h1><span>"Ahead of the "</span><b>"Newsreader"</b></h1></header>
+      <header><h1><span>"Ahead of the "</span><b>"Newsreader"</b></h1><Toolbar/></header>
       <Studio/>
       <Gauges/>
       <section class="prompter" aria-label="Prompter">
@@ -19,11 +21,13 @@ view Page() {
         match show.phase {
           :standing_by => <TitleCard/>
           :on_air => {}
+          :paused => <PauseCard/>
           :cut_off => <TestCard/>
           :off_air => <Transcript spoken={show.run.bulletin}/>
         }
       </section>
     </main>
     <toasts.ToastList/>
+    <tooltips.Tooltips/>
   </div>
 }

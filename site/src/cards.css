@@ -11,6 +11,7 @@
   text-align: center;
 }
 
+h2 { margin: 0; font: 700 6cqw var(--font-prompter); text-transform: uppercase }
 p { margin: 0 }
 .pitch { max-width: 28em; font-size: max(0.82rem, 3.2cqw); line-height: 1.4 }
 .pitch strong { color: var(--amber) }

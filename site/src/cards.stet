@@ -1,4 +1,4 @@
-// The cards that cover the prompter before a run, and as it ends.
+// The cards that cover the prompter before a run, in a pause, and as it ends.
 import widgets/shortcuts { KeyCaps }
 import ./show
 
@@ -39,6 +39,13 @@ view Demonstration() {
     }
     <g class="hopper"><rect x="-8" y="-34" width="16" height="34"/><path d="M-3 -26v5M3 -26v5"/></g>
   </svg>
+}
+
+pub view PauseCard() {
+  <div class="cover">
+    <h2>"We’ll be right back"</h2>
+    <button class="primary" autofocus on.click={show.go_live()}>"Back on air"</button>
+  </div>
 }
 
 pub view TestCard() {

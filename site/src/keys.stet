@@ -1,6 +1,7 @@
 // What the keyboard does.
 import ./rules/controls { Side }
 import ./show
+import ./toolbar
 
 // These go by the physical key, so A, S and D are in the same places on any layout.
 table side_of(code: Str) -> Side? {
@@ -10,6 +11,7 @@ table side_of(code: Str) -> Side? {
 }
 
 pub fn press(event: KeyEvent) {
+  toolbar.press(event)
   if show.phase != :on_air or event.ctrl or event.meta or event.alt { return }
   if side_of(event.code) is some(side) {
     event.prevent_default()

@@ -4,11 +4,10 @@ import ./rules/controls { Controls, Side }
 import ./rules/cursor { pixel }
 import ./rules/game { Game }
 
-pub type Phase = standing_by | on_air | cut_off | off_air
+pub type Phase = standing_by | on_air | paused | cut_off | off_air
 
 // A frame that comes later than this slows the game down, so that a stall can't end a run.
 const longest_frame_ms = 100
-const double_click_ms = 300
 
 pub var phase = Phase.standing_by
 pub var run = new_run()
@@ -20,9 +19,34 @@ pub live aired = @run.bulletin
 fn new_run() -> Game { Game(Random.below(1_000_000_000)) }
 
 pub fn go_live() {
-  if @phase == :off_air { @run = new_run() }
-  @player = Controls()
+  if @phase == :off_air {
+    @run = new_run()
+    @player = Controls()
+  }
+
   @phase = :on_air
+  ignore_clicks()
+}
+
+// The second half of a double click on a card's button isn't meant for the word that's under it.
+action ignore_clicks() {
+  restart if running
+
+  await sleep(300ms)
+}
+
+// A key that's let go in another window is never reported, so a pause lets go of them all.
+pub fn pause() {
+  if @phase != :on_air { return }
+  @phase = :paused
+  for side in Side.all { release(side) }
+}
+
+task pause_when_left {
+  loop {
+    await Window.wait_for(["blur", "visibilitychange"])
+    pause()
+  }
 }
 
 pub fn hold(side: Side) { @player.hold(side) }
@@ -33,8 +57,7 @@ pub fn jump() { @player.jump() }
 
 // Aims at a point of the screen.
 pub fn aim(x: Int, y: Int) {
-  // The second half of a double click on "Go live" isn't meant for a word.
-  if @phase != :on_air or @run.scroll.elapsed_ms < double_click_ms { return }
+  if @phase != :on_air or ignore_clicks.running { return }
   @player.aim(x, y + @run.scroll.top / pixel)
 }
 

@@ -50,9 +50,9 @@ pub view Studio() {
 }
 
 table lamp_text(phase: show.Phase) -> Str {
-  :standing_by         => "STAND BY"
-  :on_air              => "LIVE"
-  :cut_off or :off_air => "OFF AIR"
+  :standing_by or :paused => "STAND BY"
+  :on_air                 => "LIVE"
+  :cut_off or :off_air    => "OFF AIR"
 }
 
 // The skyline runs far past the viewBox, to fill a studio of any shape.

@@ -1,0 +1,39 @@
+// How to play.
+import widgets/dialog { Dialog }
+import widgets/shortcuts { KeyCaps }
+import ./rules/ratings { top_multiplier }
+
+pub view Help(on.close) {
+  <Dialog aria-labelledby="help-title" on.close={on.close()}>
+    <div class="help">
+      <h2 id="help-title" tabindex="-1" autofocus>"How to play"</h2>
+      <p>
+        "Keep off the top of the prompter. Each line has at least one word that fits, and any other makes her stumble and the scroll speed up. The sentence then carries on from where it was."
+      </p>
+
+      <h3>"The grammar"</h3>
+      <dl>
+        <dt>"Who, does what, to whom, and a word that ends the sentence"</dt>
+        <dd>"DUCK SUES BELGIUM AGAIN."</dd>
+        <dt>"Open it and describe things, if you like"</dt>
+        <dd>"SADLY, MY DAMP VICAR WEDS A SMUG LOBSTER TODAY."</dd>
+        <dt>"Say where, or join two stories"</dt>
+        <dd>"PIG ON SATURN BUYS WALES BUT NASA BLAMES GARY ANYWAY."</dd>
+      </dl>
+
+      <h3>"Moving"</h3>
+      <p>"Click or tap where you want to land. You can mark several lines ahead."</p>
+      <p>
+        "Or hold " <KeyCaps keys="left"/> " " <KeyCaps keys="right"/>
+        " to run and glide, and let go to drop. " <KeyCaps keys="down"/>
+        " or Space jumps straight down. A, S and D work too."
+      </p>
+
+      <h3>"Viewers"</h3>
+      <p>
+        "Shorter words win more. Each finished story holds the scroll for a breath and raises your streak, up to ×{top_multiplier}. A stumble or a missed line ends the streak."
+      </p>
+      <button class="primary" on.click={on.close()}>"Got it"</button>
+    </div>
+  </Dialog>
+}

@@ -1,0 +1,70 @@
+import test_tabs { wait }
+import ./helpers { offset, start }
+
+with test_tabs
+
+test "a pause holds the run and hides the words, and it carries on from the same place" {
+  tab = start()
+  wait(3s)
+  words = helpers.next_words(tab)
+  match each("p", "escape", "button", "hide") {
+    "button" => tab.click("Pause")
+    "hide" => {
+      tab.hide()
+      tab.show()
+    }
+    pressed => tab.press(pressed)
+  }
+
+  held_at = offset(tab, ".script").1
+  wait(1m)
+  expect offset(tab, ".script").1 == held_at and helpers.next_words(tab) == []
+  tab.click("Back on air")
+  wait(1s)
+  expect 25.0 < held_at - offset(tab, ".script").1 < 35.0 and helpers.next_words(tab) == words
+}
+
+test "a key that's let go during a pause isn't still held after it" {
+  tab = start()
+  tab.key_down("left")
+  tab.press("?")
+  tab.key_up("left")
+  tab.click("Got it")
+  tab.click("Back on air")
+  wait(1s)
+  expect offset(tab, ".cursor") == (320.0, 240.0)
+}
+
+test "Escape closes the help, and leaves the run paused" {
+  tab = start()
+  tab.click("How to play")
+  expect tab.is_visible("Got it")
+  tab.press("escape")
+  expect not tab.is_visible("Got it") and tab.is_visible("Back on air")
+}
+
+test "a jump to a clicked word survives a pause" {
+  tab = start()
+  word = helpers.next_words(tab)[0]
+  tab.point_at(
+    test_tabs.css(".screen"),
+    helpers.slab_edges(tab, 0).0 + 8.0,
+    helpers.next_line_y(tab),
+  )
+  tab.pointer_down()
+  tab.pointer_up()
+  wait(150ms)
+  tab.press("p")
+  tab.press("p")
+  wait(2s)
+  expect tab.texts(test_tabs.css(".read text")) == [word]
+}
+
+test "P neither starts a run nor dismisses a transcript" {
+  tab = test_tabs.open_tab("/")
+  tab.press("p")
+  tab.click("Go live")
+  helpers.finish(tab)
+  tab.press("p")
+  expect tab.is_visible("Tonight’s bulletin")
+}

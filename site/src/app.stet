@@ -6,9 +6,12 @@ import ./gauges { Gauges, Hint }
 import ./keys
 import ./prompter
 import ./show
+import ./speakers { BrowserSpeakers, Speakers }
 import ./studio { Studio }
 import ./toolbar { Toolbar }
 import ./transcript { Transcript }
+
+with Speakers = BrowserSpeakers {}
 
 view Page() {
   <div class="page dark" on.keydown={keys.press(event)} on.keyup={keys.release(event)}>

@@ -24,6 +24,7 @@ pub fn go_live() {
     @player = Controls()
   }
 
+  if @phase != :paused { delivery.open_programme() }
   @phase = :on_air
   ignore_clicks()
 }
@@ -71,6 +72,7 @@ task roll {
     last_frame = now
   }
 
+  delivery.play(:test_tone)
   @phase = :cut_off
 }
 

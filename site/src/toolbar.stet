@@ -1,14 +1,16 @@
 // The buttons beside the title, and their shortcuts.
 import icons { Icon }
 import widgets/shortcuts { Command }
+import ./delivery
 import ./help { Help }
 import ./show
 
-type Action = pause | help
+type Action = pause | sound | help
 
 const commands: List<Command<Action>> = [
   Command { id: Action.pause, label: "Pause", keys: "p" },
   Command { id: Action.pause, label: "Pause", keys: "escape" },
+  Command { id: Action.sound, label: "Sound", keys: "m" },
   Command { id: Action.help, label: "How to play", keys: "?" },
 ]
 
@@ -22,6 +24,7 @@ pub fn press(event: KeyEvent) {
 fn perform(chosen: Action) {
   match chosen {
     :pause => if show.phase == :paused { show.go_live() } else { show.pause() }
+    :sound => delivery.toggle_sound()
     :help => {
       show.pause()
       @shows_help = true
@@ -31,25 +34,25 @@ fn perform(chosen: Action) {
 
 pub view Toolbar() {
   <div class="row" style.--gap="0.15rem">
-    <button
-      class="ghost icon"
-      aria-label="Pause"
-      data-tip="Pause"
-      data-tip-keys="P"
-      disabled={show.phase != :on_air}
-      on.click={perform(:pause)}
-    >
+    <Tool label="Pause" keys="P" disabled={show.phase != :on_air} on.click={perform(:pause)}>
       <Icon name={icons.pause}/>
-    </button>
-    <button
-      class="ghost icon"
-      aria-label="How to play"
-      data-tip="How to play"
-      data-tip-keys="?"
-      on.click={perform(:help)}
+    </Tool>
+    <Tool
+      label={if delivery.has_sound { "Turn sound off" } else { "Turn sound on" }}
+      keys="M"
+      on.click={perform(:sound)}
     >
+      <Icon name={if delivery.has_sound { icons.volume_2 } else { icons.volume_x }}/>
+    </Tool>
+    <Tool label="How to play" keys="?" on.click={perform(:help)}>
       <Icon name={icons.circle_question_mark}/>
-    </button>
+    </Tool>
   </div>
   if @shows_help { <Help on.close={@shows_help = false}/> }
+}
+
+view Tool(label: Str, keys: Str, children: view(), ...button) {
+  <button class="ghost icon" aria-label={label} data-tip={label} data-tip-keys={keys} ...>
+    children()
+  </button>
 }

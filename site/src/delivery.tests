@@ -1,0 +1,45 @@
+import test_tabs { wait }
+import ./helpers { land_on, start }
+
+type SilentSpeakers {}
+
+SilentSpeakers is Speakers {
+  fn say(self, _text: Str, _is_flustered: Bool) {}
+
+  fn play(self, _jingle: Jingle) {}
+
+  fn hush(self) {}
+}
+
+fn heard() -> List<Text> {
+  Speakers.say.calls.map(call => call.args.text).filter(text => text != "")
+}
+
+test "she says each word aloud, once" with test_tabs, Speakers = SilentSpeakers {} {
+  tab = start()
+  wrong = land_on(tab, [:verb])
+  right = land_on(tab, [:noun, :adjective])
+  wait(2s)
+  expect heard() == ["er, {wrong.lower_ascii()}", right.lower_ascii()]
+  expect Speakers.play.calls.map(call => call.args.jingle) == [:opening, :stumble]
+}
+
+test "the sound stays off, even on the next visit" with test_tabs, Speakers = SilentSpeakers {} {
+  test_tabs.open_tab("/").press("m")
+  tab = start()
+  _ = land_on(tab, [:verb])
+  expect heard() == [] and Speakers.play.calls.is_empty()
+
+  tab.click("Turn sound on")
+  right = land_on(tab, [:noun, :adjective])
+  expect heard() == [right.lower_ascii()]
+}
+
+test "Space jumps after a click on the sound button, and doesn't press it again" with test_tabs {
+  tab = start()
+  _ = land_on(tab, [:verb])
+  tab.click("Turn sound off")
+  tab.press("space")
+  wait(2s)
+  expect tab.is_visible("Turn sound on") and tab.count(test_tabs.css(".read")) == 2
+}

@@ -1,4 +1,5 @@
 // The state of the page: the run that's being played, and the loop that drives it.
+import storage
 import ./delivery
 import ./rules/controls { Controls, Side }
 import ./rules/cursor { pixel }
@@ -12,6 +13,10 @@ const longest_frame_ms = 100
 pub var phase = Phase.standing_by
 pub var run = new_run()
 pub var player = Controls()
+
+live best = storage.slot("best audience", 0)
+pub live best_audience = @best.value
+pub var is_record = false
 
 // The bulletin that the studio is showing.
 pub live aired = @run.bulletin
@@ -72,6 +77,13 @@ task roll {
     last_frame = now
   }
 
+  cut_off()
+}
+
+fn cut_off() {
+  viewers = @run.ratings.viewers
+  @is_record = viewers > @best_audience
+  if @is_record { @best.change(it => it = max(it, viewers)) }
   delivery.play(:test_tone)
   @phase = :cut_off
 }

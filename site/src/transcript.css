@@ -12,9 +12,12 @@
 
 .sheet > * { animation: feed 0.4s ease-out }
 
-header { padding-bottom: 2cqw; border-bottom: 3px double var(--ink) }
-h2 { margin: 0; font-size: 6cqw; font-style: italic; font-weight: 900; text-transform: uppercase }
+header { display: grid; grid-template-columns: 1fr auto; align-items: center; padding-bottom: 2cqw; border-bottom: 3px double var(--ink) }
+h2 { margin: 0; font-size: 5.4cqw; font-style: italic; font-weight: 900; text-transform: uppercase }
 header p { margin: 0; color: #565c6e; font-size: max(0.75rem, 2.5cqw) }
+.record { grid-area: 1 / 2 / 3; line-height: 1.25; text-align: right }
+.record b { display: block }
+.record.broken { padding: 0.3em 0.6em; background: var(--amber); color: var(--ink); text-align: center; rotate: 3deg }
 
 .stories { overflow-y: auto; font: 700 max(0.85rem, 3.2cqw) / 1.35 var(--font-prompter) }
 .stories p { margin: 0 0 0.7em; padding-left: 0.7em; border-left: 3px solid var(--news-red) }

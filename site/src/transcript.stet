@@ -24,6 +24,7 @@ pub view Transcript(spoken: Bulletin) {
     <header>
       <h2>"Tonight’s bulletin"</h2>
       <p class="tally">{tally(spoken)}</p>
+      <Record/>
     </header>
     <div class="stories" tabindex="0" role="group" aria-label="What she said">
       for i, story in spoken.stories() key i { <p><Words story={story}/></p> }
@@ -41,6 +42,14 @@ pub view Transcript(spoken: Bulletin) {
       </button>
     </footer>
   </article>
+}
+
+view Record() {
+  if show.best_audience == 0 { return }
+  <p class="record" class.broken={show.is_record}>
+    if show.is_record { "New record " } else { "Your record " }
+    <b>"{show.best_audience.with_commas()} viewers"</b>
+  </p>
 }
 
 fn tally(spoken: Bulletin) -> Text {

@@ -55,3 +55,16 @@ test "the next run starts afresh, even if a key was held as the last one ended" 
   expect next_words(tab) != first_line and helpers.offset(tab, ".cursor") == (320.0, 240.0)
   expect tab.texts(css(".gauges dd")) == ["0", "×1", "1.0"] and tab.count(css(".read")) == 0
 }
+
+test "a record is kept after a reload, and a worse run doesn't replace it" {
+  set_time_limit(2m)
+  tab = start()
+  viewers = 1100 - 100 * land_on(tab, [:noun, :adjective]).size
+  finish(tab)
+  expect tab.texts(css(".record")) == ["New record {viewers} viewers"]
+
+  tab.reload()
+  tab.click("Go live")
+  finish(tab)
+  expect tab.texts(css(".record")) == ["Your record {viewers} viewers"]
+}

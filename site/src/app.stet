@@ -26,7 +26,7 @@ view Page() {
           :on_air => {}
           :paused => <PauseCard/>
           :cut_off => <TestCard/>
-          :off_air => <Transcript spoken={show.run.bulletin}/>
+          :off_air => <Transcript spoken={show.spoken}/>
         }
       </section>
     </main>

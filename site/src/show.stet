@@ -1,9 +1,14 @@
 // The state of the page: the run that's being played, and the loop that drives it.
+import router
 import storage
+import widgets/toasts
 import ./delivery
+import ./playback
+import ./rules/bulletin { Bulletin }
 import ./rules/controls { Controls, Side }
 import ./rules/cursor { pixel }
 import ./rules/game { Game }
+import ./rules/link
 
 pub type Phase = standing_by | on_air | paused | cut_off | off_air
 
@@ -18,20 +23,37 @@ live best = storage.slot("best audience", 0)
 pub live best_audience = @best.value
 pub var is_record = false
 
-// The bulletin that the studio is showing.
-pub live aired = @run.bulletin
+// A friend's bulletin, if the page was opened by their link. It lasts until the player goes live.
+pub var received: Bulletin? = none
+
+pub live spoken = @received else @run.bulletin
+
+// As much of the bulletin as the studio is showing.
+pub live aired = playback.so_far else @spoken
+
+task open_link {
+  @received = link.decode(router.query("bulletin") else return)
+  if @received is none {
+    toasts.show("That link’s bulletin is damaged, so she can’t read it.", kind: :warning)
+  } else {
+    @phase = :off_air
+  }
+}
 
 fn new_run() -> Game { Game(Random.below(1_000_000_000)) }
 
 pub fn go_live() {
-  if @phase == :off_air {
-    @run = new_run()
-    @player = Controls()
-  }
-
+  if @phase == :off_air { reset() }
   if @phase != :paused { delivery.open_programme() }
   @phase = :on_air
   ignore_clicks()
+}
+
+fn reset() {
+  playback.stop()
+  if @received.take() is not none { router.replace("?") }
+  @run = new_run()
+  @player = Controls()
 }
 
 // The second half of a double click on a card's button isn't meant for the word that's under it.

@@ -2,6 +2,7 @@
 import ./captions { Headline, Inset, Ticker }
 import ./delivery
 import ./newsreader { Mood, Newsreader }
+import ./playback
 import ./show
 
 // She gets nervous as the cursor comes this close to the top of the prompter, in pixels.
@@ -17,7 +18,7 @@ fn current_mood() -> Mood {
   }
 
   match show.phase {
-    :cut_off | :off_air => :mortified
+    :cut_off | :off_air if playback.so_far is none => :mortified
     :on_air if show.run.depth() < panicking_depth => :panicked
     :on_air if show.run.depth() < worrying_depth => :worried
     else => :calm
@@ -45,7 +46,9 @@ pub view Studio() {
     </svg>
     <Headline aired={show.aired}/>
     <Ticker aired={show.aired}/>
-    <p class="lamp" class.lit={show.phase == :on_air}>{lamp_text(show.phase)}</p>
+    <p class="lamp" class.lit={show.phase == :on_air}>
+      if playback.so_far is none { {lamp_text(show.phase)} } else { "REPLAY" }
+    </p>
   </section>
 }
 

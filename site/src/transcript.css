@@ -15,6 +15,7 @@
 header { display: grid; grid-template-columns: 1fr auto; align-items: center; padding-bottom: 2cqw; border-bottom: 3px double var(--ink) }
 h2 { margin: 0; font-size: 5.4cqw; font-style: italic; font-weight: 900; text-transform: uppercase }
 header p { margin: 0; color: #565c6e; font-size: max(0.75rem, 2.5cqw) }
+.tally { grid-column: 1 }
 .record { grid-area: 1 / 2 / 3; line-height: 1.25; text-align: right }
 .record b { display: block }
 .record.broken { padding: 0.3em 0.6em; background: var(--amber); color: var(--ink); text-align: center; rotate: 3deg }
@@ -23,7 +24,12 @@ header p { margin: 0; color: #565c6e; font-size: max(0.75rem, 2.5cqw) }
 .stories p { margin: 0 0 0.7em; padding-left: 0.7em; border-left: 3px solid var(--news-red) }
 .stories em { font-weight: 400 }
 
-footer { display: flex; flex-wrap: wrap; gap: 1.5cqw }
-button { flex: 1 1 7rem; white-space: nowrap }
+footer { display: grid; grid-template-columns: repeat(3, 1fr); gap: 1.5cqw }
+button { height: 2.7em; padding-inline: 0.3em; font-size: max(0.75rem, 2.6cqw); font-weight: 600; white-space: nowrap }
+.primary { grid-column: 1 / -1; font-weight: 800 }
 
 @keyframes feed { from { translate: 0 1rem; opacity: 0 } }
+
+@container (max-width: 20rem) {
+  button :global(svg) { display: none }
+}

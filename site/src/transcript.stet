@@ -1,9 +1,12 @@
 // The sheet that ends a run, with all that she said.
+import browser
 import icons { Icon }
 import widgets/toasts
 import ./captions { Words }
 import ./rules/bulletin { Bulletin }
+import ./rules/link
 import ./show
+import ./playback
 
 action copy_text(text: Text, notice: Text) {
   queue if running
@@ -32,16 +35,38 @@ pub view Transcript(spoken: Bulletin) {
         <em>"Dead air. Jump down to a word, and she’ll have something to say."</em>
       }
     </div>
-    <footer>
-      <button class="primary" on.click={show.go_live()}>"Go live again"</button>
-      <button
-        disabled={spoken.said.is_empty()}
-        on.click={copy_text(spoken.transcript(), "Transcript copied")}
-      >
-        <Icon name={icons.clipboard}/>"Copy text"
-      </button>
-    </footer>
+    <Buttons spoken={spoken}/>
   </article>
+}
+
+view Buttons(spoken: Bulletin) {
+  is_silent = spoken.said.is_empty()
+
+  <footer>
+    <button
+      disabled={is_silent}
+      on.click={if playback.start.running { playback.stop() } else { playback.start(spoken) }}
+    >
+      if playback.start.running {
+        <Icon name={icons.square}/>"Stop"
+      } else {
+        <Icon name={icons.play}/>"Play it back"
+      }
+    </button>
+    <button disabled={is_silent} on.click={copy_text(spoken.transcript(), "Transcript copied")}>
+      <Icon name={icons.clipboard}/>"Copy text"
+    </button>
+    <button disabled={is_silent} on.click={copy_text(address_of(spoken), "Link copied")}>
+      <Icon name={icons.link}/>"Copy link"
+    </button>
+    <button class="primary" on.click={show.go_live()}>
+      if show.received is none { "Go live again" } else { "Make your own" }
+    </button>
+  </footer>
+}
+
+fn address_of(spoken: Bulletin) -> Text {
+  "{window.location.origin}{window.location.pathname}?bulletin={link.encode(spoken)}"
 }
 
 view Record() {

@@ -1,0 +1,53 @@
+import test_tabs { css, open_tab, wait }
+import ./helpers
+
+with test_tabs
+
+const address = "/?bulletin=pig-weds-sues-nasa-again-my"
+
+test "a friend's link shows their bulletin, and she reads it from the top" {
+  tab = open_tab(address)
+  expect tab.texts(css(".stories p")) == ["PIG WEDS SUES NASA AGAIN.", "MY"]
+  tab.click("Play it back")
+  for word in ["PIG", "WEDS", "ER… SUES", "NASA", "AGAIN."] {
+    expect test_tabs.becomes_true(2s, () => tab.texts(css(".bubble text")) == [word])
+  }
+
+  expect tab.texts(css(".headline")) == ["PIG WEDS SUES NASA AGAIN."]
+  expect tab.texts(css(".inset text")) == ["🐷", "🚀"]
+  wait(5s)
+  expect tab.is_visible("Play it back")
+}
+
+test "Stop ends a playback, and so does going live" {
+  tab = open_tab(address)
+  tab.click("Play it back")
+  tab.click(each("Stop", "Make your own"))
+  wait(2s)
+  expect tab.count(css(".bubble")) == 0
+}
+
+test "a run that starts from a link keeps none of its words" {
+  tab = open_tab(address)
+  tab.click("Make your own")
+  helpers.finish(tab)
+  expect tab.count(css(".stories p")) == 0 and not tab.address().contains("bulletin")
+}
+
+test "the link that's copied leads to the same transcript" {
+  set_time_limit(2m)
+  tab = helpers.start()
+  words = helpers.tell_story(tab)
+  helpers.finish(tab)
+  tab.click("Copy link")
+  (site, query) = (tab.copied() else "").cut('?')
+  expect site.starts_with("http") and site.ends_with("/")
+  friend = open_tab("/?{query else ""}", browser: "friend")
+  expect friend.texts(css(".stories p")) == [words.join(" ")]
+}
+
+test "a damaged link says so, and the game can still be played" {
+  tab = open_tab("/?bulletin=pig-weds-nas")
+  expect tab.is_visible("That link’s bulletin is damaged, so she can’t read it.")
+  expect tab.is_visible("Go live")
+}

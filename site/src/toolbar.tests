@@ -21,7 +21,7 @@ test "a pause holds the run and hides the words, and it carries on from the same
   expect offset(tab, ".script").1 == held_at and helpers.next_words(tab) == []
   tab.click("Back on air")
   wait(1s)
-  expect 25.0 < held_at - offset(tab, ".script").1 < 35.0 and helpers.next_words(tab) == words
+  expect 20.0 < held_at - offset(tab, ".script").1 < 30.0 and helpers.next_words(tab) == words
 }
 
 test "a key that's let go during a pause isn't still held after it" {

@@ -20,9 +20,9 @@ fn next_platform(game: Game, fits: Bool) -> Platform {
 }
 
 test "a player who does nothing is carried off the top, and nothing is said" {
-  // After 2 s of rest come 2 s each at 31, 32 and 33 pixels a second, and then 48 pixels at 34.
+  // After 2 s of rest come 2 s each at 26, 27, 28 and 29 pixels a second, and then 20 pixels at 30.
   var game = Game(1)
-  idle(edit game, 9400)
+  idle(edit game, 10_660)
   expect not game.is_over()
   idle(edit game, 20)
   expect game.is_over() and game.bulletin.transcript() == ""
@@ -74,7 +74,7 @@ test "a stumble speeds the scroll up, and a word that fits doesn't" {
   fits = each(true, false)
   var game = Game(1)
   _ = jump_to(edit game, next_platform(game, fits).span().middle())
-  expect game.scroll.speed == if fits { 30 } else { 36 }
+  expect game.scroll.speed == if fits { 25 } else { 30 }
 }
 
 test "a perfect player never has to stumble, and is still caught in the end" {
@@ -86,4 +86,21 @@ test "a perfect player never has to stumble, and is still caught in the end" {
 
   expect game.bulletin.stumbles() == 0 and game.bulletin.said.size == game.next_index
   expect 120_000 < game.scroll.elapsed_ms < 360_000
+}
+
+// Plays as someone who thinks before each jump and gets one word in twelve wrong. It gives the
+// seconds that they last, and the stories that they finish.
+fn mortal_run(thinking_ms: Int) -> (Int, Int) {
+  var game = Game(1)
+  while not game.is_over() {
+    idle(edit game, thinking_ms)
+    _ = jump_to(edit game, next_platform(game, game.next_index % 12 != 6).span().middle())
+  }
+
+  (game.scroll.elapsed_ms / 1000, game.bulletin.finished_stories())
+}
+
+test "a hesitant player gets most of a minute, and a quick one gets a long bulletin" {
+  expect mortal_run(1500).0 >= 45
+  expect mortal_run(300).1 >= 8
 }

@@ -3,8 +3,8 @@ import ./cursor { pixel }
 
 pub const screen_height = 640
 
-pub const first_speed = 30
-pub const stumble_speedup = 6
+pub const first_speed = 25
+pub const stumble_speedup = 5
 const ms_between_speedups = 2000
 
 // The scroll waits while she takes a breath, before her first story and after each one.

@@ -3,10 +3,10 @@ fn roll(edit rolling: Scroll, ms: Int) {
   for _ in 0..ms { rolling.step(rolling.top) }
 }
 
-test "the speed doubles in the first minute" {
+test "the speed doubles in the first fifty seconds" {
   var rolling = Scroll()
-  roll(edit rolling, 60_000)
-  expect rolling.speed == 60
+  roll(edit rolling, 50_000)
+  expect rolling.speed == 50
 }
 
 test "a breath holds the script still for 0.7 s" {
@@ -17,7 +17,7 @@ test "a breath holds the script still for 0.7 s" {
   roll(edit rolling, 700)
   expect rolling.top == top
   roll(edit rolling, 1)
-  expect rolling.top == top + 31
+  expect rolling.top == top + 26
 }
 
 test "a low cursor pulls the script up after it" {

@@ -1,6 +1,8 @@
 .screen {
   display: block;
   width: 100%;
+  overflow: visible;
+  clip-path: inset(0 -5%);
   background: radial-gradient(circle at 50% 55%, #0d1424, #04060b 65%);
   cursor: crosshair;
   touch-action: none;
@@ -24,7 +26,9 @@ text {
 
 .read { fill: var(--good) }
 .read.stumble { fill: var(--bad) }
+.read.stumble:not(.underfoot) text { text-decoration: line-through }
 .read.underfoot text { fill: var(--ink) }
+.trail { fill: none; stroke: #5fe0a580; stroke-width: 2.5; stroke-dasharray: 0 7; stroke-linecap: round }
 
 .award { fill: var(--amber); font-size: 18px; text-anchor: middle; animation: rise 1s ease-in forwards }
 .award.stumble { fill: var(--bad) }

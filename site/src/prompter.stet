@@ -35,6 +35,7 @@ pub view Screen() {
   >
     <g class="script" transform="translate(0 {-to_pixels(show.run.scroll.top)})">
       <CueMark/>
+      <Trail/>
       for landing in show.run.landings {
         if landing.line_index >= @first_shown { <ReadWord landing={landing}/> }
       }
@@ -47,6 +48,7 @@ pub view Screen() {
       }
       <Player player={show.run.cursor}/>
     </g>
+    <TopEdge/>
   </svg>
 }
 
@@ -58,6 +60,28 @@ view CueMark() {
 
   if @next_index == 0 and @is_standing {
     <rect class="cue-mark" x={span.left} y={game.cue_mark_y} width={span.width()} height="8"/>
+  }
+}
+
+// The top of the screen glows more as the cursor nears it.
+view TopEdge() {
+  live alarm = (100 - show.run.depth() / 3).clamp(12, 100)
+
+  <linearGradient id="glow" x2="0" y2="1">
+    <stop offset="0" stop-color="#ff2540" stop-opacity="0.8"/>
+    <stop offset="1" stop-color="#ff2540" stop-opacity="0"/>
+  </linearGradient>
+  <rect class="alarm" x="-5%" width="110%" height="150" fill="url(#glow)" opacity="{@alarm}%"/>
+}
+
+// A thread joins the words of each story, so that the eye can follow it down the screen.
+view Trail() {
+  for i in 1..show.run.landings.size {
+    (from, to) = (show.run.landings[i - 1], show.run.landings[i])
+    if to.line_index < @first_shown or from.said.ends_story() { continue }
+    (x1, y1) = (from.platform.span().middle(), line_y(from.line_index) + slab_height)
+    (x2, y2) = (to.platform.span().middle(), line_y(to.line_index))
+    <path class="trail" d="M{x1} {y1}C{x1} {y2} {x2} {y1} {x2} {y2}"/>
   }
 }
 

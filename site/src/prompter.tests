@@ -71,3 +71,23 @@ test "a double click on Go live doesn't aim at the word that's under the button"
 
   expect tab.is_visible("LIVE") and tab.count(css(".aim")) == 0
 }
+
+test "a thread runs from each word to the next" {
+  tab = start()
+  var middles = List<Int>()
+  for _ in 0..2 {
+    (left, right) = slab_edges(tab, 1)
+    middles.push(((left + right) / 2.0).to_int_clamped(0, 640))
+    jump_at(tab, left)
+  }
+
+  path = tab.attribute(css(".trail"), "d") else ""
+  expect path.starts_with("M{middles[0]} 356C") and path.ends_with(" {middles[1]} 408")
+}
+
+test "the top edge glows as the cursor nears it" {
+  tab = start()
+  expect tab.attribute(css(".alarm"), "opacity") == "20%"
+  helpers.finish(tab)
+  expect tab.attribute(css(".alarm"), "opacity") == "100%"
+}

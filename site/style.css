@@ -14,6 +14,8 @@
 }
 
 body { background: var(--ink) }
+dialog { background: #141d38 }
+kbd kbd { border-color: var(--dim); color: var(--paper) }
 
 @media (prefers-reduced-motion: reduce) {
   * { animation: none !important; transition: none !important }

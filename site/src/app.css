@@ -49,7 +49,7 @@ h1 b { padding: 0 0.3em; background: var(--news-red); color: #fff; font-weight: 
   padding-inline: var(--gutter);
   border-radius: 12px;
   background: #04060b;
-  box-shadow: 0 0 0 1px #ffffff28, 0 20px 50px #0008;
+  box-shadow: 0 0 0 1px #ffffff28;
 }
 
 /* The screen gives the prompter its size, even while a card covers it. */

@@ -1,4 +1,5 @@
 // Ahead of the Newsreader: jump down a runaway teleprompter, and try to make sense.
+import site
 import widgets/toasts
 import widgets/tooltips
 import ./cards { PauseCard, TestCard, TitleCard }
@@ -10,6 +11,8 @@ import ./speakers { BrowserSpeakers, Speakers }
 import ./studio { Studio }
 import ./toolbar { Toolbar }
 import ./transcript { Transcript }
+
+const config = site.Config { base: "./" }
 
 with Speakers = BrowserSpeakers {}
 

@@ -34,7 +34,7 @@ mark {
 
 .ticker { overflow: hidden; background: var(--ink); font-size: max(0.6rem, min(2.6cqw, 4cqh)); font-weight: 600 }
 .ticker p { width: max-content; margin: 0; padding: 0.45em 4cqw; letter-spacing: 0.04em }
-.ticker .crawl { padding-left: 100cqw; animation: crawl linear infinite }
+.ticker .crawl { padding-left: 100cqw; animation: crawl linear infinite; animation-delay: -3s }
 .ticker span::before { content: "◆"; margin-inline: 1em; color: var(--amber) }
 .ticker mark { color: var(--bad) }
 

@@ -8,7 +8,7 @@ pub view Help(on.close) {
     <div class="help">
       <h2 id="help-title" tabindex="-1" autofocus>"How to play"</h2>
       <p>
-        "Keep off the top of the prompter. Each line has at least one word that fits, and any other makes her stumble and the scroll speed up. The sentence then carries on from where it was."
+        "Keep off the top of the prompter. Each line has at least one word that fits, and a word that doesn’t makes her stumble and the scroll speed up. The sentence then carries on from where it was."
       </p>
 
       <h3>"The grammar"</h3>

@@ -18,8 +18,8 @@ text {
 .direction { fill: var(--dim); font-size: 22px; font-weight: 400; text-anchor: middle }
 .cue-mark { fill: var(--paper) }
 
-.word rect { fill: #28324b; transition: fill 0.12s }
-.word text { fill: #c3cce0; transition: fill 0.12s }
+.word rect { fill: #28324b }
+.word text { fill: #c3cce0 }
 .next .word rect { fill: var(--paper) }
 .next .suggested rect { fill: var(--good) }
 .next .word text { fill: var(--ink) }

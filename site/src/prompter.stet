@@ -33,6 +33,7 @@ pub view Screen() {
     aria-label="The teleprompter"
     on.pointerdown={aim_at(event)}
   >
+    <TopEdge/>
     <g class="script" transform="translate(0 {-to_pixels(show.run.scroll.top)})">
       <CueMark/>
       <Trail/>
@@ -48,7 +49,6 @@ pub view Screen() {
       }
       <Player player={show.run.cursor}/>
     </g>
-    <TopEdge/>
   </svg>
 }
 

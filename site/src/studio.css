@@ -6,7 +6,7 @@
   overflow: hidden;
   border-radius: 12px;
   background: linear-gradient(#14307a, #2f6fd0 45%, #f09a8c 80%);
-  box-shadow: 0 0 0 1px #ffffff28, 0 20px 50px #0008;
+  box-shadow: 0 0 0 1px #ffffff28;
 }
 
 svg { width: 100%; height: 100% }

@@ -33,7 +33,7 @@ fn perform(chosen: Action) {
 }
 
 pub view Toolbar() {
-  <div class="row" style.--gap="0.15rem">
+  <div class="tools">
     <Tool label="Pause" keys="P" disabled={show.phase != :on_air} on.click={perform(:pause)}>
       <Icon name={icons.pause}/>
     </Tool>

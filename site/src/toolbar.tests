@@ -4,6 +4,7 @@ import ./helpers { offset, start }
 with test_tabs
 
 test "a pause holds the run and hides the words, and it carries on from the same place" {
+  set_time_limit(2m)
   tab = start()
   wait(3s)
   words = helpers.next_words(tab)

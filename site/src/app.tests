@@ -1,0 +1,35 @@
+import test_tabs { BrowserTab, css, open_tab }
+
+with test_tabs
+
+fn lies_within(tab: BrowserTab, inner: Str, outer: Str) -> Bool {
+  (small, large) = (tab.bounding_box(css(inner)), tab.bounding_box(css(outer)))
+  large.x <= small.x
+    and small.x + small.width <= large.x + large.width
+    and large.y <= small.y
+    and small.y + small.height <= large.y + large.height
+}
+
+test "the studio, the prompter and each card fit the window, with no scrolling" {
+  set_time_limit(2m)
+  (width, height) = each((1920, 1080), (1280, 650), (820, 1180), (360, 640), (844, 390))
+  tab = open_tab("/")
+  tab.resize(width, height)
+  expect tab.bounding_box(css(".page")).height == F64(height)
+  expect not tab.overflows_horizontally(css("html"))
+  expect lies_within(tab, ".studio", ".page") and lies_within(tab, ".prompter", ".page")
+  expect tab.bounding_box(css(".studio")).height > 150.0
+  expect lies_within(tab, ".controls", ".prompter")
+
+  tab.visit("/?bulletin={"suspicious-weatherman-hypnotises-hollywood-whenever-".repeat(20)}my")
+  expect lies_within(tab, ".sheet footer", ".prompter")
+  expect not tab.overflows_horizontally(css(".sheet footer"))
+  expect lies_within(tab, ".headline", ".lower-third")
+}
+
+test "nothing that's pressed at random makes the page panic" {
+  set_time_limit(2m)
+  tab = open_tab(each("/", "/?bulletin=pig-weds-nasa-again"))
+  tab.set_frame_rate(10)
+  tab.run_random_steps(60)
+}

@@ -29,14 +29,13 @@ fn can_speak() -> Bool { window.supports("speechSynthesis") }
 fn speak(text: Str, is_flustered: Bool) {
   if not can_speak() { return }
   synthesis = window.speech_synthesis
-
-  // If she's more than a word behind the cursor, she skips ahead to it.
-  if synthesis.pending { synthesis.cancel() }
   utterance = SpeechSynthesisUtterance(text)
   utterance.lang = "en-GB"
   utterance.voice = best_voice(synthesis.get_voices())
-  utterance.rate = if is_flustered { 1.3 } else { 1.1 }
   utterance.pitch = if is_flustered { 1.5 } else { 1.05 }
+
+  // If she has fallen behind the cursor, she gabbles to catch up, and skips nothing.
+  utterance.rate = if synthesis.pending { 2.0 } else if synthesis.speaking { 1.5 } else { 1.1 }
   synthesis.speak(utterance)
 }
 

@@ -52,6 +52,8 @@ pub type Game {
 const lines_ahead = screen_height / line_spacing + 2
 
 pub fn Game.new(seed: Int) -> Game {
+  claim result.landings.is_empty() and not result.is_over()
+
   var script = Writer(seed), lines = List<Line>()
   for _ in 0..lines_ahead { lines.push(script.next_line()) }
   start = Cursor { x: cue_mark.middle() * pixel, y: cue_mark_y * pixel, footing: cue_mark }
@@ -70,6 +72,13 @@ pub fn Game.step(edit self, input: Input) -> Landing? {
 
   // A line never changes once it's written.
   claim every i, written in old @lines { @lines[i] == written }
+
+  // A line is spent when the cursor reaches it, and not before.
+  claim if old @is_over() or @cursor.y < line_y(old @next_index) * pixel {
+    @next_index == old @next_index
+  } else {
+    @next_index == old @next_index + 1
+  }
 
   // On reaching a line, the cursor lands if any of it is over a word, and it lands on that word.
   spec next_line = (old @lines)[old @next_index]
@@ -113,4 +122,11 @@ fn Game.land(edit self, line_index: Int, platform: Platform) -> Landing {
   landing = Landing { line_index, platform, said, viewers_won: @ratings.hear(said) }
   @landings.push(landing)
   landing
+}
+
+// Whatever the player has done so far, they're never forced to stumble.
+pub proof fn is_never_stuck(game: Game) {
+  claim any platform in game.lines[game.next_index].platforms {
+    can_continue(game.bulletin.stage, platform.word.part)
+  }
 }

@@ -91,3 +91,15 @@ test "the top edge glows as the cursor nears it" {
   helpers.finish(tab)
   expect tab.attribute(css(".alarm"), "opacity") == "100%"
 }
+
+test "a word that's been read stays until it has scrolled off the top" {
+  set_time_limit(2m)
+  tab = start()
+  words = [land_on(tab, [:verb]), land_on(tab, [:verb]), land_on(tab, [:verb])]
+
+  // The first line runs from 324 to 356 pixels down the script, and the second starts at 408.
+  expect test_tabs.becomes_true(20s, () => helpers.offset(tab, ".script").1 < -350.0)
+  expect tab.texts(css(".read text")) == words
+  expect test_tabs.becomes_true(20s, () => helpers.offset(tab, ".script").1 < -410.0)
+  expect tab.texts(css(".read text")) == words[1..]
+}

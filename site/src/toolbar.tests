@@ -69,3 +69,13 @@ test "P neither starts a run nor dismisses a transcript" {
   tab.press("p")
   expect tab.is_visible("Tonight’s bulletin")
 }
+
+test "a key that's let go in another window, unreported, isn't still held on return" {
+  tab = start()
+  tab.key_down("left")
+  tab.hide()
+  tab.show()
+  tab.click("Back on air")
+  wait(1s)
+  expect offset(tab, ".cursor") == (320.0, 240.0)
+}

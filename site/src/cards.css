@@ -22,7 +22,8 @@ button { flex: none; height: 2.6em; padding-inline: 2.4em; font-size: max(1rem, 
 
 svg { flex: 0 1 auto; width: 100%; min-height: 0 }
 text { fill: var(--ink); font: 700 40px var(--font-prompter) }
-.step { fill: var(--paper); animation: light-up 4s infinite }
+.step { fill: var(--paper) }
+.light-up { fill: var(--good); opacity: 0; animation: light-up 4s infinite }
 
 .hopper { fill: var(--amber); translate: 116px 64px; animation: hop 4s infinite }
 .hopper path { stroke: var(--ink); stroke-width: 3; stroke-linecap: round }
@@ -36,7 +37,7 @@ text { fill: var(--ink); font: 700 40px var(--font-prompter) }
 
 .bars p { padding: 0.7em 1em; background: var(--ink); font: 700 5cqw var(--font-prompter); text-transform: uppercase }
 
-@keyframes light-up { 0%, 16% { fill: var(--good) } 24% { fill: var(--paper) } }
+@keyframes light-up { 0%, 16% { opacity: 1 } 24% { opacity: 0 } }
 
 @keyframes hop {
   0%, 12% { translate: 116px 64px }

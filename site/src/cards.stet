@@ -32,8 +32,9 @@ const demonstration: [(Str, Int)] = [
 view Demonstration() {
   <svg viewBox="0 0 640 310" role="img" aria-label="The teleprompter has bolted.">
     for i, (text, x) in demonstration key i {
-      <g class="step" transform="translate({x} {64 + i * 64})" style.animation-delay="{i}s">
+      <g class="step" transform="translate({x} {64 + i * 64})">
         <rect width={text.size * 24} height="46"/>
+        <rect class="light-up" width={text.size * 24} height="46" style.animation-delay="{i}s"/>
         <text y="37" textLength={text.size * 24} lengthAdjust="spacingAndGlyphs">{text}</text>
       </g>
     }

@@ -18,6 +18,9 @@ text {
 .direction { fill: var(--dim); font-size: 22px; font-weight: 400; text-anchor: middle }
 .cue-mark { fill: var(--paper) }
 
+/* The pointer passes through the letters, so that a test can feel for the slab that's under them. */
+.word text, .read text { pointer-events: none }
+
 .word rect { fill: #28324b }
 .word text { fill: #c3cce0 }
 .next .word rect { fill: var(--paper) }

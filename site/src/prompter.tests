@@ -1,4 +1,4 @@
-import test_tabs { css, open_tab, wait }
+import test_tabs { BrowserTab, css, open_tab, wait }
 import ./helpers { jump_at, land_on, next_line_y, next_words, slab_edges, start }
 
 with test_tabs
@@ -11,6 +11,38 @@ test "the script holds still until the player goes live" {
   tab.click("Go live")
   wait(3s)
   expect tab.attribute(css(".script"), "transform") != at_rest
+}
+
+// Where Chromium has drawn something, in the units of the screen's viewBox. Unlike an attribute,
+// this takes in whatever the style sheets do.
+data Drawn { left: F64, right: F64, top: F64, bottom: F64 }
+
+fn all_drawn(tab: BrowserTab, selector: Str) -> List<Drawn> {
+  screen = tab.bounding_box(css(".screen"))
+  scale = 640.0 / screen.width
+  tab.bounding_boxes(css(selector)).map(box => Drawn {
+    left: (box.x - screen.x) * scale,
+    right: (box.x + box.width - screen.x) * scale,
+    top: (box.y - screen.y) * scale,
+    bottom: (box.y + box.height - screen.y) * scale,
+  })
+}
+
+fn drawn(tab: BrowserTab, selector: Str) -> Drawn {
+  [only] = all_drawn(tab, selector) else panic("there's more than one")
+  only
+}
+
+fn is_near(a: F64, b: F64, within: F64 = 0.1) -> Bool { (a - b).abs() < within }
+
+fn Drawn.runs(self, left: F64, right: F64, within: F64 = 0.1) -> Bool {
+  is_near(@left, left, within: within) and is_near(@right, right, within: within)
+}
+
+// A font's box may stand out a little from its letters, and is as tall as the font likes.
+fn Drawn.is_written_on(self, slab: Drawn) -> Bool {
+  @runs(slab.left, slab.right, within: 1.0)
+    and is_near(@top + @bottom, slab.top + slab.bottom, within: 8.0)
 }
 
 test "in a real browser, each word is as wide as its slab, at a cell for each letter" {
@@ -27,6 +59,103 @@ test "in a real browser, each word is as wide as its slab, at a cell for each le
     expect (letters[i].x - slabs[i].x).abs() < 1.0
     expect (letters[i].width - slabs[i].width).abs() < 1.0
   }
+}
+
+test "in a real browser, each slab on each line is at the place where it catches the cursor" {
+  tab = start()
+  tab.resize(each(1280, 390), 800)
+  expect drawn(tab, ".cue-mark").runs(272.0, 368.0) and is_near(drawn(tab, ".cue-mark").top, 240.0)
+
+  for row in 0..tab.count(css(".line")) {
+    this_line = ".line.next" + " + .line".repeat(row)
+    letters = all_drawn(tab, "{this_line} text")
+    for i, slab in all_drawn(tab, "{this_line} rect") {
+      left = helpers.number(tab, "{this_line} .word:nth-child({i + 1}) rect", "x")
+      word = tab.texts(css("{this_line} text"))[i]
+      expect slab.runs(left, left + 16.0 * F64(word.size)) and letters[i].is_written_on(slab)
+      expect is_near(slab.top, 324.0 + 84.0 * F64(row))
+    }
+  }
+}
+
+// This takes every figure from what Chromium draws, as a player's eye does.
+test "in a real browser, the cursor lands if it's seen to overlap a word, and misses if it isn't" {
+  tab = start()
+  tab.resize(each(1280, 390), 800)
+  word = next_words(tab)[1]
+  slab = all_drawn(tab, ".next rect")[1]
+  figure = drawn(tab, ".cursor")
+  reach = (figure.right - figure.left) / 2.0
+  overlap = each(1.0, 0.0)
+  x = each(slab.left - reach + overlap, slab.right + reach - overlap)
+  jump_at(tab, x)
+  expect drawn(tab, ".cursor").runs(x - reach, x + reach)
+  expect tab.texts(css(".read text")) == if overlap > 0.0 { [word] } else { [] }
+}
+
+test "in a real browser, a word keeps its place once it's landed on, and after it's left" {
+  tab = start()
+  for fits in [false, true] {
+    (words, slabs) = (next_words(tab), all_drawn(tab, ".next rect"))
+    word = if fits { land_on(tab, [:noun, :adjective]) } else { land_on(tab, [:verb]) }
+    slab = slabs[words.find(word) else panic("it wasn't on the line")]
+    wait(300ms)
+    underfoot = drawn(tab, ".read rect")
+    expect underfoot.runs(slab.left, slab.right)
+    expect is_near(drawn(tab, ".cursor").bottom, underfoot.top)
+    expect drawn(tab, ".underfoot text").is_written_on(underfoot)
+
+    tab.press("down")
+    wait(100ms)
+    expect tab.count(css(".read rect")) == 0
+    expect all_drawn(tab, ".read text").last()?.runs(slab.left, slab.right, within: 1.0) == true
+  }
+}
+
+fn is_cursor_true_to_size(tab: BrowserTab) -> Bool {
+  x = helpers.offset(tab, ".cursor").0
+  drawn(tab, ".cursor").runs(x - 6.0, x + 6.0) and drawn(tab, ".cursor rect").runs(x - 6.0, x + 6.0)
+}
+
+test "in a real browser, the cursor is as wide as it lands, all through a jump" {
+  tab = start()
+  tab.key_down("left")
+  wait(300ms)
+  expect tab.count(css(".airborne")) == 1 and is_cursor_true_to_size(tab)
+  tab.key_up("left")
+  always(
+    () => is_cursor_true_to_size(tab),
+    () => {
+      _ = land_on(tab, [:verb])
+      wait(300ms)
+    },
+  )
+}
+
+// A box leaves out outlines, round corners and clipping, so this feels for the paint itself.
+fn is_painted_at(tab: BrowserTab, selector: Str, x: F64, y: F64) -> Bool {
+  tab.point_at(css(".screen"), x, y)
+  tab.count(css("{selector}:hover")) == 1
+}
+
+fn expect_paint_to_fill_box(tab: BrowserTab, selector: Str) {
+  for (inset, is_painted) in [(1.0, true), (-1.0, false)] {
+    for is_left in [true, false] {
+      box = drawn(tab, selector)
+      x = if is_left { box.left + inset } else { box.right - inset }
+      expect is_painted_at(tab, selector, x, box.top + 2.0) == is_painted
+    }
+  }
+}
+
+test "in a real browser, the paint of a slab and of the cursor ends where its box does" {
+  tab = start()
+  tab.resize(1920, 1080)
+  expect_paint_to_fill_box(tab, ".cursor rect")
+  expect_paint_to_fill_box(tab, ".next .word:nth-child(2) rect")
+  expect_paint_to_fill_box(tab, ".next + .line .word:nth-child(2) rect")
+  jump_at(tab, slab_edges(tab, 1).0)
+  expect_paint_to_fill_box(tab, ".read rect")
 }
 
 test "the cursor lands if it overlaps the slab that's drawn, and misses if it doesn't" {

@@ -28,7 +28,17 @@ pub data Input { stride: Stride = 0, jumps: Bool = false }
 // `x` is the cursor's middle, and `y` is its feet, measured down from the top of the script.
 pub data Cursor { x: Int, y: Int, fall_speed: Int = 0, footing: Span?, settling: Int = 0 }
 
+// What an overlap is: some thousandth of a pixel is covered both by a cursor whose middle is at
+// `x`, and by the pixels from `left` to `right`. Edges that only meet don't overlap.
+pub spec fn overlaps(x: Int, left: Int, right: Int) -> Bool {
+  any point in x - half_width * pixel..x + half_width * pixel {
+    left * pixel <= point < right * pixel
+  }
+}
+
 pub fn Cursor.is_over(self, span: Span) -> Bool {
+  claim if span.left < span.right { result == overlaps(@x, span.left, span.right) }
+
   @x + half_width * pixel > span.left * pixel and @x - half_width * pixel < span.right * pixel
 }
 

@@ -2,7 +2,7 @@
 import ./bulletin { Bulletin, Said }
 import ./cursor { Cursor, Input, pixel }
 import ./grammar { can_continue }
-import ./line { Line, Platform, Span }
+import ./line { Line, Platform, Span, cell_width }
 import ./ratings { Ratings }
 import ./scroll { Scroll, screen_height }
 import ./writer { Writer }
@@ -27,6 +27,21 @@ pub fn line_near(y: Int) -> Int {
   (y - line_y(0) + (line_spacing - slab_height) / 2).floor_div(line_spacing)
 }
 
+// The claims measure with these, and not with `line_y`, `Platform.span` or `Cursor.is_over`, so
+// that a slip in one of those can't hide. A word's edges are those of the cells that its letters
+// are in.
+spec fn left_of(platform: Platform) -> Int { platform.column * cell_width }
+
+spec fn right_of(platform: Platform) -> Int {
+  left_of(platform) + platform.word.text.size * cell_width
+}
+
+spec fn is_above(x: Int, platform: Platform) -> Bool {
+  cursor.overlaps(x, left_of(platform), right_of(platform))
+}
+
+spec fn level_of(index: Int) -> Int { (cue_mark_y + (index + 1) * line_spacing) * pixel }
+
 pub data Landing { key line_index: Int, platform: Platform, said: Said, viewers_won: Int }
 
 // `next_index` is the first line that the cursor hasn't yet reached. Those above it are spent.
@@ -45,6 +60,27 @@ pub type Game {
   claim every landing in @landings { landing.said.word == landing.platform.word }
   // There's always a next line.
   claim 0 <= @next_index < @lines.size
+  // Each word came from a line that the cursor has reached, and no line gave two.
+  claim every i, landing in @landings {
+    0 <= landing.line_index < @next_index
+      and @lines[landing.line_index].platforms.has(landing.platform)
+      and (i == 0 or @landings[i - 1].line_index < landing.line_index)
+  }
+  // The cursor stands only on top of the word that it has just landed on, and while it overlaps it.
+  // Before the first line, it's the same with the cue mark.
+  claim if @cursor.footing is some(span) {
+    if @landings.last() is some(latest) {
+      latest.line_index == @next_index - 1
+        and is_above(@cursor.x, latest.platform)
+        and (span.left, span.right) == (left_of(latest.platform), right_of(latest.platform))
+        and @cursor.y == level_of(latest.line_index)
+    } else {
+      @next_index == 0
+        and cursor.overlaps(@cursor.x, cue_mark.left, cue_mark.right)
+        and span == cue_mark
+        and @cursor.y == cue_mark_y * pixel
+    }
+  }
   // Nobody loses by falling off the bottom.
   claim @cursor.y - @scroll.top <= screen_height * pixel
 
@@ -74,7 +110,7 @@ pub fn Game.step(edit self, input: Input) -> Landing? {
   claim every i, written in old @lines { @lines[i] == written }
 
   // A line is spent when the cursor reaches it, and not before.
-  claim if old @is_over() or @cursor.y < line_y(old @next_index) * pixel {
+  claim if old @is_over() or @cursor.y < level_of(old @next_index) {
     @next_index == old @next_index
   } else {
     @next_index == old @next_index + 1
@@ -83,14 +119,26 @@ pub fn Game.step(edit self, input: Input) -> Landing? {
   // On reaching a line, the cursor lands if any of it is over a word, and it lands on that word.
   spec next_line = (old @lines)[old @next_index]
   claim every platform in next_line.platforms {
-    has_reached = not old @is_over() and @cursor.y >= line_y(old @next_index) * pixel
-    (result?.platform == some(platform)) == (has_reached and @cursor.is_over(platform.span()))
+    has_reached = not old @is_over() and @cursor.y >= level_of(old @next_index)
+    (result?.platform == some(platform)) == (has_reached and is_above(@cursor.x, platform))
   }
 
   claim if result is some(landing) {
     next_line.platforms.has(landing.platform) and @landings == old @landings + [landing]
   } else {
     @landings == old @landings
+  }
+
+  // A landing leaves the cursor standing, and nothing else does.
+  claim if old @cursor.footing is none or result is not none {
+    (@cursor.footing is not none) == (result is not none)
+  }
+
+  // Unless it jumps, it stays on a word for just as long as it overlaps it.
+  claim if old @cursor.footing is not none and not input.jumps {
+    if (old @landings).last() is some(latest) {
+      (@cursor.footing is not none) == is_above(@cursor.x, latest.platform)
+    }
   }
 
   // She stumbles on just the words that break the grammar, and each one speeds the scroll up.
@@ -113,7 +161,10 @@ pub fn Game.step(edit self, input: Input) -> Landing? {
 }
 
 fn Game.land(edit self, line_index: Int, platform: Platform) -> Landing {
-  proved require @cursor.y >= line_y(line_index) * pixel
+  proved require @cursor.y >= level_of(line_index)
+  proved require 0 <= line_index == @next_index - 1 and @lines[line_index].platforms.has(platform)
+  proved require every landing in @landings { landing.line_index < line_index }
+  proved require is_above(@cursor.x, platform)
 
   @cursor.land(platform.span(), line_y(line_index) * pixel)
   said = @bulletin.say(platform.word)

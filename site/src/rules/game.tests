@@ -60,6 +60,17 @@ test "one pixel over a word is a landing, and one more is a miss" (seed: Int) {
   }
 }
 
+test "the cursor stays on a word until its last pixel leaves it, at either end" (seed: Int) {
+  platform = Game(seed).lines[0].platforms[1]
+  left = platform.column * 16
+  for (edge, stride) in [(left - 6, -100), (left + platform.word.text.size * 16 + 6, 100)] {
+    var game = Game(seed)
+    _ = jump_to(edit game, left + 8)
+    while game.cursor.footing is not none { _ = game.step(Input { stride }) }
+    expect game.cursor.x == edge * pixel
+  }
+}
+
 test "the far end of each line can be reached from the near end of the one above" (seed: Int) {
   var game = Game(seed)
   for i in 0..4 {

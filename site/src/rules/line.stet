@@ -21,6 +21,7 @@ pub fn Span.middle(self) -> Int { (@left + @right) / 2 }
 pub data Platform { word: Word, column: Int }
 
 pub fn Platform.span(self) -> Span {
+  claim result.left == @column * cell_width
   claim result.right - result.left == @word.text.size * cell_width
 
   Span { left: @column * cell_width, right: (@column + @word.text.size) * cell_width }

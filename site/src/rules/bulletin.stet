@@ -44,6 +44,7 @@ pub fn Bulletin.new() -> Bulletin {
 // She says the word whether or not it fits. After a stumble, the sentence picks up where it was.
 pub fn Bulletin.say(edit self, word: Word) -> Said {
   claim result == Said { word, is_stumble: not can_continue(old @stage, word.part) }
+  claim result.ends_story() == (old @stage == :complete and word.part == :ending)
   claim @said == old @said + [result]
   claim @stage == (stage_after(old @stage, word.part) else old @stage)
 

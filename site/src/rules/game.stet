@@ -4,7 +4,7 @@ import ./cursor { Cursor, Input, pixel }
 import ./grammar { can_continue }
 import ./line { Line, Platform, Span, cell_width }
 import ./ratings { Ratings }
-import ./scroll { Scroll, screen_height }
+import ./scroll { Scroll, pulling_depth, screen_height }
 import ./writer { Writer }
 
 pub const line_spacing = 84
@@ -145,6 +145,20 @@ pub fn Game.step(edit self, input: Input) -> Landing? {
   claim if result is some(landing) {
     landing.said.is_stumble == not can_continue(old @bulletin.stage, landing.said.word.part)
       and landing.said.is_stumble == (@scroll.speed >= old @scroll.speed + scroll.stumble_speedup)
+  }
+
+  // Finishing a story starts a breath, and nothing else does. A step uses up a millisecond of it.
+  spec ends_story = old @bulletin.stage == :complete and result?.platform.word.part == :ending
+  claim if not old @is_over() {
+    least = if ends_story { scroll.breath_ms } else { 0 }
+    @scroll.breath_left == max(old @scroll.breath_left - 1, least)
+  }
+
+  // The script rises, except during a breath. Then it moves only if a low cursor pulls it.
+  claim if old @scroll.breath_left > 0 {
+    @scroll.top == old @scroll.top or old (@cursor.y - @scroll.top) > (pulling_depth - 1) * pixel
+  } else {
+    old @is_over() or @scroll.top >= old @scroll.top + old @scroll.speed
   }
 
   if @is_over() { return none }

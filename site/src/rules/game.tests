@@ -88,6 +88,36 @@ test "a stumble speeds the scroll up, and a word that fits doesn't" {
   expect game.scroll.speed == if fits { 25 } else { 30 }
 }
 
+// Lands on a word, once the cursor is too high on the screen to pull the script, and gives the
+// milliseconds for which the script then stands still.
+fn rest_after(edit game: Game, platform: Platform) -> Int {
+  while game.depth() > 200 { idle(edit game, 1) }
+  expect jump_to(edit game, platform.span().middle())?.platform == platform
+  top = game.scroll.top
+  var rest = -1
+  while game.scroll.top == top {
+    idle(edit game, 1)
+    rest += 1
+  }
+
+  rest
+}
+
+test "the script rests for 0.7 s after each story, and after no other word, even a wrong ending" {
+  var game = Game(each(1, 2, 3))
+  var has_tried_wrong_ending = false
+  while game.bulletin.finished_stories() < 2 or not has_tried_wrong_ending {
+    ending = game.lines[game.next_index].platforms.first_where(other => other.word.part == :ending)
+    is_complete = game.bulletin.stage == :complete
+    if ending is some(platform) and (is_complete or not has_tried_wrong_ending) {
+      expect rest_after(edit game, platform) == if is_complete { 700 } else { 0 }
+      if not is_complete { has_tried_wrong_ending = true }
+    } else {
+      expect rest_after(edit game, next_platform(game, true)) == 0
+    }
+  }
+}
+
 test "a perfect player never has to stumble, and is still caught in the end" {
   var game = Game(each(1, 2, 3))
   while not game.is_over() {

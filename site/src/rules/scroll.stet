@@ -9,11 +9,11 @@ const ms_between_speedups = 2000
 
 // The scroll waits while she takes a breath, before her first story and after each one.
 const first_breath_ms = 2000
-const breath_ms = 700
+pub const breath_ms = 700
 
 // Below this depth the cursor pulls the script up after it, so that a quick player never has to
 // wait for the next line, or falls out of sight.
-const pulling_depth = 360
+pub const pulling_depth = 360
 const pulling_ms = 250
 
 // `top` is the height in the script that's at the top of the screen.
@@ -21,9 +21,9 @@ pub type Scroll {
   pub readonly top: Int = 0,
   pub readonly speed: Int = first_speed,
   pub readonly elapsed_ms: Int = 0,
-  breath_left: Int = first_breath_ms,
+  pub readonly breath_left: Int = first_breath_ms,
 }
-  claim @speed >= first_speed and @top >= 0
+  claim @speed >= first_speed and @top >= 0 and @breath_left >= 0
 
 pub fn Scroll.new() -> Scroll { Scroll {} }
 

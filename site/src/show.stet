@@ -95,11 +95,16 @@ task roll {
   var last_frame = await Window.next_frame()
   while not @run.is_over() {
     now = await Window.next_frame()
-    play((now.floor() - last_frame.floor()).to_int_clamped(0, longest_frame_ms))
+    play(ms_between(last_frame, now))
     last_frame = now
   }
 
   cut_off()
+}
+
+// Each time is rounded, and not the gap, so that no fraction of a millisecond is lost.
+fn ms_between(last_frame: F64, now: F64) -> Int {
+  (now.floor() - last_frame.floor()).to_int_clamped(0, longest_frame_ms)
 }
 
 fn cut_off() {

@@ -3,6 +3,7 @@ import site
 import widgets/toasts
 import widgets/tooltips
 import ./cards { PauseCard, TestCard, TitleCard }
+import ./copier { BrowserCopier, Copier }
 import ./gauges { Gauges, Hint }
 import ./keys
 import ./prompter
@@ -14,6 +15,7 @@ import ./transcript { Transcript }
 
 const config = site.Config { base: "./" }
 
+with Copier = BrowserCopier {}
 with Speakers = BrowserSpeakers {}
 
 view Page() {

@@ -3,6 +3,7 @@ import browser
 import icons { Icon }
 import widgets/toasts
 import ./captions { Words }
+import ./copier { Copier }
 import ./rules/bulletin { Bulletin }
 import ./rules/link
 import ./show
@@ -11,7 +12,7 @@ import ./playback
 action copy_text(text: Text, notice: Text) {
   queue if running
 
-  if await Clipboard.write(text) {
+  if await Copier.write(text) is :copied {
     toasts.show(notice, kind: :success, duration: 2s)
   } else {
     toasts.show(

@@ -19,6 +19,27 @@ test "the transcript shows and copies exactly the words that were landed on" {
   expect tab.copied() == "{first}\n{fallen_on}" and tab.is_visible("Transcript copied")
 }
 
+type FussyCopier { is_willing: Bool = false }
+
+FussyCopier is Copier {
+  fn write(self, _text: Text) -> Copier.write {
+    if @is_willing { :copied } else { :refused }
+  }
+}
+
+test "a refused copy says so, and can be tried again" with Copier = FussyCopier {} {
+  (button, success) = each(("Copy text", "Transcript copied"), ("Copy link", "Link copied"))
+  tab = test_tabs.open_tab("/?bulletin=pig-weds-nasa-again")
+  tab.click(button)
+  expect tab.is_visible("This browser wouldn’t copy it. Select the words and copy them by hand.")
+  expect not tab.is_visible(success)
+  expect tab.texts(css(".stories p")) == ["PIG WEDS NASA AGAIN."]
+
+  Copier.is_willing = true
+  tab.click(button)
+  expect tab.is_visible(success)
+}
+
 test "stumbles are marked, and the tally counts only the stories that were finished" {
   set_time_limit(2m)
   tab = start()

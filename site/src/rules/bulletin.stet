@@ -77,16 +77,38 @@ pub fn Bulletin.stories(self) -> List<Story> {
 pub fn Bulletin.transcript(self) -> Text {
   claim without_spaces(result.bytes) == @said.flat_map(said => without_spaces(said.word.text.bytes))
 
+  // It splits back into those words, with one space or line break between each and the next.
+  claim @said.is_empty() or on_one_line(result.bytes).parts(' ') == spellings(@said)
+
   var text = ""
   for i, said in @said {
+    invariant if i == 0 {
+      text == ""
+    } else {
+      on_one_line(text.bytes).parts(' ') == spellings(@said[..i])
+    }
+
+    spec before = on_one_line(text.bytes)
     if i > 0 {
       text.push(if @said[i - 1].ends_story() { '\n' } else { ' ' })
     }
 
     text.add(said.word.text)
+
+    spec added = said.word.text.bytes
+    prove on_one_line(added) == added and not added.has(' ')
+    prove on_one_line(text.bytes) == if i == 0 { added } else { before + [' '] + added }
+    proof parts_join(before, ' ', added)
+    prove spellings(@said[..i + 1]) == spellings(@said[..i]) + [added]
   }
 
   text
+}
+
+spec fn spellings(said: [Said]) -> [[u8]] { said.map(each => each.word.text.bytes) }
+
+spec fn on_one_line(bytes: [u8]) -> [u8] {
+  bytes.map(byte => if byte == '\n' { ' ' } else { byte })
 }
 
 spec fn without_spaces(bytes: [u8]) -> [u8] { bytes.filter(byte => byte != ' ' and byte != '\n') }

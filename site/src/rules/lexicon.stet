@@ -6,7 +6,10 @@ import ./grammar { Part }
 
 pub const longest_word = 10
 
-pub type Spelling = Text where 1 <= it.size <= longest_word
+// Each byte is one character that shows, so a word's size is its width, and it has no space in it.
+pub type Spelling = Text where 1 <= it.size <= longest_word and it.bytes.all(is_printed)
+
+fn is_printed(byte: u8) -> Bool { byte is '!'..='~' }
 
 // `picture` is an emoji for the screen behind the newsreader. Only nouns and names have one.
 pub data Word { text: Spelling, part: Part, picture: Text = "" }

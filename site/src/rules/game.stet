@@ -60,6 +60,8 @@ pub type Game {
   claim every landing in @landings { landing.said.word == landing.platform.word }
   // There's always a next line.
   claim 0 <= @next_index < @lines.size
+  // The cursor hasn't slipped past that line, and those below it are written.
+  claim @cursor.y < level_of(@next_index) and @lines.size == @next_index + lines_ahead
   // Each word came from a line that the cursor has reached, and no line gave two.
   claim every i, landing in @landings {
     0 <= landing.line_index < @next_index
@@ -99,7 +101,12 @@ pub fn Game.new(seed: Int) -> Game {
 // How far the cursor's feet are below the top of the screen, in pixels.
 pub fn Game.depth(self) -> Int { (@cursor.y - @scroll.top) / pixel }
 
-pub fn Game.is_over(self) -> Bool { @cursor.y <= @scroll.top }
+pub fn Game.is_over(self) -> Bool {
+  // Only the top edge ends a run.
+  claim result == (@cursor.y - @scroll.top <= 0)
+
+  @cursor.y <= @scroll.top
+}
 
 // Plays one millisecond, and gives the landing if there was one.
 pub fn Game.step(edit self, input: Input) -> Landing? {
@@ -193,5 +200,28 @@ fn Game.land(edit self, line_index: Int, platform: Platform) -> Landing {
 pub proof fn is_never_stuck(game: Game) {
   claim any platform in game.lines[game.next_index].platforms {
     can_continue(game.bulletin.stage, platform.word.part)
+  }
+}
+
+// Nor can they land just anywhere, since the next line also has a word that doesn't fit.
+pub proof fn always_has_a_choice(game: Game) {
+  claim any platform in game.lines[game.next_index].platforms {
+    not can_continue(game.bulletin.stage, platform.word.part)
+  }
+}
+
+// A line is written before it comes on screen, so the script never runs out.
+pub proof fn fills_the_screen(game: Game) {
+  claim game.is_over() or level_of(game.lines.size) > game.scroll.top + screen_height * pixel
+}
+
+// All of each word is on the screen, and the cursor can't overlap two words of a line at once.
+pub proof fn can_tell_words_apart(written: Line, x: Int) {
+  claim every i, platform in written.platforms {
+    0 <= left_of(platform)
+      and right_of(platform) <= line.line_width
+      and every later in written.platforms[i + 1..] {
+        not (is_above(x, platform) and is_above(x, later))
+      }
   }
 }

@@ -24,6 +24,23 @@ test "a route of clicks is followed, whenever each one is made" (seed: Int, dela
   expect words_said(run) == clicked and player.aims == []
 }
 
+// A cursor that has missed a line has no jump to help it, and is already falling at full speed.
+test "after a miss, either end of the next line is still within reach" (seed: Int) {
+  var run = Game(seed), player = Controls()
+  is_leftward = each(true, false)
+  (missed, below) = (copy run.lines[0].platforms, copy run.lines[1].platforms)
+  gap = if is_leftward {
+    missed[missed.size - 1].span().left - 6
+  } else {
+    missed[0].span().right + 6
+  }
+
+  player.aim(gap, line_y(0))
+  word = click(run, edit player, 1, if is_leftward { 0 } else { below.size - 1 })
+  play(edit run, edit player, 4000)
+  expect words_said(run) == [word] and run.next_index == 2
+}
+
 test "a click further down waits for the line above it" {
   var run = Game(1), player = Controls()
   second = click(run, edit player, 1, 0)
@@ -63,4 +80,21 @@ test "the later of two held keys wins, until it's let go" {
   expect player.next_input(run).stride < 0
   player.release(:left)
   expect player.next_input(run) == Input {}
+}
+
+test "a key takes over from a click" {
+  run = Game(1)
+  var player = Controls()
+  _ = click(run, edit player, 0, 0)
+  player.hold(:right)
+  expect player.aims == [] and player.next_input(run) == Input { stride: 123 }
+}
+
+test "a held key builds up to full speed, and its repeats don't start it again" {
+  run = Game(1)
+  var player = Controls()
+  for ms in 1..=130 {
+    player.hold(:right)
+    expect player.next_input(run).stride == min(120 + 3 * ms, 480)
+  }
 }

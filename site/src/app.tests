@@ -27,6 +27,20 @@ test "the studio, the prompter and each card fit the window, with no scrolling" 
   expect lies_within(tab, ".headline", ".lower-third")
 }
 
+test "the prompter shows its screen from edge to edge, so no word is cropped" {
+  set_time_limit(2m)
+  (width, height) = each((1920, 1080), (360, 640), (844, 390))
+  tab = open_tab("/")
+  tab.resize(width, height)
+  tab.click("Go live")
+  expect lies_within(tab, ".screen", ".prompter")
+
+  // Pointing fails wherever the screen is clipped or covered.
+  for x in [2.0, 638.0] {
+    for y in [20.0, 320.0, 620.0] { tab.point_at(css(".screen"), x, y) }
+  }
+}
+
 test "nothing that's pressed at random makes the page panic" {
   set_time_limit(2m)
   tab = open_tab(each("/", "/?bulletin=pig-weds-nasa-again"))

@@ -24,6 +24,24 @@ test "she says each word aloud, once" with test_tabs, Speakers = SilentSpeakers 
   expect Speakers.play.calls.map(call => call.args.jingle) == [:opening, :stumble]
 }
 
+test "a playback says every word, in order" with test_tabs, Speakers = SilentSpeakers {} {
+  set_time_limit(2m)
+  tab = test_tabs.open_tab("/?bulletin={"pig-weds-sues-nasa-again-".repeat(6)}my")
+  tab.click("Play it back")
+  wait(30s)
+  expect heard().join("|") == "pig|weds|er, sues|nasa|again.|".repeat(6) + "my"
+  expect Speakers.play.calls.map(call => call.args.jingle.name).join(" ")
+    == "stumble story ".repeat(6).trim()
+}
+
+test "turning the sound off stops her in mid-word" with test_tabs, Speakers = SilentSpeakers {} {
+  tab = start()
+  _ = land_on(tab, [:verb])
+  hushes = Speakers.hush.calls.size
+  tab.press("m")
+  expect Speakers.hush.calls.size == hushes + 1
+}
+
 test "the sound stays off, even on the next visit" with test_tabs, Speakers = SilentSpeakers {} {
   test_tabs.open_tab("/").press("m")
   tab = start()

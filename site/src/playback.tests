@@ -19,6 +19,15 @@ test "a friend's link shows their bulletin, and she reads it from the top" {
   expect tab.is_visible("Play it back")
 }
 
+test "the transcript and its copy stay whole while she's partway through reading it" {
+  tab = open_tab(address)
+  tab.click("Play it back")
+  expect test_tabs.becomes_true(2s, () => tab.texts(css(".headline")) == ["PIG WEDS"])
+  expect tab.texts(css(".stories p")) == ["PIG WEDS SUES NASA AGAIN.", "MY"]
+  tab.click("Copy text")
+  expect tab.copied() == "PIG WEDS SUES NASA AGAIN.\nMY"
+}
+
 test "Stop ends a playback, and so does going live" {
   tab = open_tab(address)
   tab.click("Play it back")

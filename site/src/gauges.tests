@@ -34,6 +34,13 @@ test "the hint follows the sentence, and a stumble leaves it as it was" {
   expect tab.is_visible("A verb. What do they do?")
 }
 
+test "the words that are picked out follow the sentence" {
+  tab = start()
+  _ = helpers.name_something(tab)
+  fitting = next_words(tab).filter(word => part_of(word) is :verb | :preposition)
+  expect tab.texts(css(".suggested text")) == fitting
+}
+
 test "the words that fit are picked out, for the first story only" {
   set_time_limit(2m)
   tab = start()

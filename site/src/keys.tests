@@ -31,6 +31,13 @@ test "a jump key that's held down jumps once" {
   expect tab.count(css(".read")) == 1
 }
 
+test "a key that's pressed with Ctrl, Alt or Meta is left to the browser" {
+  tab = start()
+  tab.press(each("ctrl+s", "alt+down", "meta+s"))
+  wait(600ms)
+  expect offset(tab, ".cursor") == (320.0, 240.0)
+}
+
 test "keys that are pressed before the run don't carry into it" {
   tab = test_tabs.open_tab("/")
   tab.press("down")

@@ -201,6 +201,14 @@ test "a double click on Go live doesn't aim at the word that's under the button"
   expect tab.is_visible("LIVE") and tab.count(css(".aim")) == 0
 }
 
+test "a right click doesn't aim" {
+  tab = start()
+  tab.point_at(css(".screen"), slab_edges(tab, 1).0, next_line_y(tab))
+  tab.right_click(css(".screen"))
+  wait(1s)
+  expect helpers.offset(tab, ".cursor") == (320.0, 240.0)
+}
+
 test "a thread runs from each word to the next" {
   tab = start()
   var middles = List<Int>()

@@ -36,6 +36,13 @@ test "a key that's let go during a pause isn't still held after it" {
   expect offset(tab, ".cursor") == (320.0, 240.0)
 }
 
+test "a pause key that's held down pauses once" {
+  tab = start()
+  tab.key_down("p")
+  tab.key_repeat("p")
+  expect tab.is_visible("Back on air")
+}
+
 test "Escape closes the help, and leaves the run paused" {
   tab = start()
   tab.click("How to play")

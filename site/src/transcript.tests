@@ -115,6 +115,14 @@ test "the next run starts afresh, even if a key was held as the last one ended" 
   expect tab.texts(css(".gauges dd")) == ["0", "×1", "1.0"] and tab.count(css(".read")) == 0
 }
 
+test "equalling the record isn't a new one" {
+  tab = start()
+  viewers = 1100 - 100 * land_on(tab, [:noun, :adjective]).size
+  tab.store(:local, "best audience", "{viewers}")
+  finish(tab)
+  expect tab.texts(css(".record")) == ["Your record {viewers} viewers"]
+}
+
 test "a record is kept after a reload, and a worse run doesn't replace it" {
   set_time_limit(2m)
   tab = start()

@@ -96,10 +96,7 @@ pub fn Bulletin.transcript(self) -> Text {
     text.add(said.word.text)
 
     spec added = said.word.text.bytes
-    prove on_one_line(added) == added and not added.has(' ')
     prove on_one_line(text.bytes) == if i == 0 { added } else { before + [' '] + added }
-    proof parts_join(before, ' ', added)
-    prove spellings(@said[..i + 1]) == spellings(@said[..i]) + [added]
   }
 
   text

@@ -35,19 +35,28 @@ It's a web page of HTML and SVG, written in Stet. Stet's pages are experimental,
 
 ## The rules that it keeps
 
+The proofs are about the rules in site/src/rules, and stop where the page begins. None says what's drawn, or that the page passes the rules the right keys and times. They cover calls that return, and don't rule out a panic.
+
 **The transcript is exactly the words landed on, in order.**
-- Proved: a run starts with no words, each landing adds that platform's word, and nothing else adds, removes or moves one. Apart from spaces and line breaks, the text to copy is just those words' characters, in order.
-- Only tested: where the spaces and line breaks go, and that the page shows, speaks, copies and links those words.
+- Proved: a run starts with no words, each landing adds that platform's word, and nothing else adds, removes or moves one. Each word came from a line that the cursor has reached, and no line gives two. The text to copy is just those words, in order, with one space or line break between each and the next.
+- Only tested: that the line breaks come after the stories, and that the page shows, speaks, copies and links those words. The longest run that's tested on the page has fifty words.
 
 **Every new line offers at least one word that can continue the sentence.** A line is on screen long before anyone knows what you'll land on above it, so each has a word for every stage that a sentence can be at.
-- Proved: every line has such words, and never changes once it's written. So after any landings, stumbles and misses, the next line has a word that fits. Its words lie within the screen's width, and don't overlap.
-- Only tested: that the grammar's table agrees with its written rules (for up to eight words), that a line also has a word that doesn't fit, and that one jump can reach across the screen.
+- Proved: every line has such words, is written before it comes on screen, and never changes. So after any landings, stumbles and misses, the next line has a word that the grammar's table accepts, and one that it refuses. Its words lie within the screen's width, and too far apart for the cursor to overlap two.
+- Only tested: that the grammar's table agrees with its written rules (for up to eight words), that the page draws each line and crops none, and that either end of a line is within reach, after a landing or a miss.
 
-**A word's platform is exactly as wide as it looks.**
-- Proved: a platform is one cell wide for each character. When the cursor reaches a line, it lands on a word if, and only if, it overlaps that word.
-- Only tested: the sum that decides an overlap, at the last pixel of each edge, and that Chromium draws the slab and its letters at that place and width.
+**A word's platform is exactly as wide as it looks.** The cursor overlaps a word if some point across the screen is within both its own width and that word's cells. Edges that only meet don't count.
+- Proved: a platform is one cell wide for each character. When the cursor reaches a line, it lands on a word if, and only if, it overlaps that word. It then stands on top of it, and unless it jumps, it stays for just as long as it overlaps it.
+- Only tested, in Chromium: that each slab and its letters are drawn at that place and width, before and after a landing, and that the cursor is drawn where it is and as wide as it lands. The tests also feel for the edges of the paint, so they'd notice an outline, a round corner or a clip.
+- Not checked: colour. A slab that was made faint, or given a glow, would pass.
 
-It's also proved that she stumbles on just the words that the grammar's table refuses, that each stumble speeds the scroll up, and that the cursor never drops below the screen. The controls, the pause, the scores and the layout are only tested. The tests check what's sent to the speakers, but nobody has listened to it.
+**The scroll.**
+- Proved: she stumbles on just the words that the grammar's table refuses, each stumble speeds the scroll up, and its speed never drops. A breath follows each finished story, and no other word. The script rises except during a breath, when only a low cursor can move it. Only the top edge ends a run, and the cursor never drops below the screen.
+- Only tested: the speeds, that a breath lasts 0.7 s, that the pace is the same from ten frames a second up, and that a stall plays a tenth of a second at most.
+
+The controls, the pause, the scores and the layout are only tested. So is the notice for a refused clipboard, with a stand-in that refuses, though it's proved that the real clipboard's answer is passed on. The test of leaving the window does so by tabbing out of the page. The tests check what's sent to the speakers, but nobody has listened to it.
+
+One rule is checked as the words are read in, when the page is built: a word has one to ten ASCII characters, and no spaces.
 
 ## The code
 

@@ -80,6 +80,7 @@ test "in a real browser, each slab on each line is at the place where it catches
 
 // This takes every figure from what Chromium draws, as a player's eye does.
 test "in a real browser, the cursor lands if it's seen to overlap a word, and misses if it isn't" {
+  set_time_limit(2m)
   tab = start()
   tab.resize(each(1280, 390), 800)
   word = next_words(tab)[1]

@@ -78,6 +78,12 @@ test "a refused copy says so, and can be tried again" with Copier = FussyCopier 
   expect tab.is_visible(success)
 }
 
+test "a link that can't be copied is shown" with Copier = FussyCopier {} {
+  tab = test_tabs.open_tab("/?bulletin=pig-weds-nasa-again")
+  tab.click("Copy link")
+  expect tab.screen().contains(Copier.write.calls[0].args.text)
+}
+
 test "stumbles are marked, and the tally counts only the stories that were finished" {
   set_time_limit(2m)
   tab = start()

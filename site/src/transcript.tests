@@ -1,4 +1,4 @@
-import test_tabs { css, wait }
+import test_tabs { css, role, wait }
 import ./helpers { finish, land_on, next_words, part_of, start, tell_story }
 import ./rules/grammar { can_continue }
 import ./rules/helpers as rule_helpers { bulletin_of }
@@ -82,6 +82,21 @@ test "a link that can't be copied is shown" with Copier = FussyCopier {} {
   tab = test_tabs.open_tab("/?bulletin=pig-weds-nasa-again")
   tab.click("Copy link")
   expect tab.screen().contains(Copier.write.calls[0].args.text)
+}
+
+test "whatever the clipboard refuses is offered, with the focus" with Copier = FussyCopier {} {
+  set_time_limit(2m)
+  tab = test_tabs.open_tab("/?bulletin={"pig-weds-sues-nasa-again-".repeat(each(0, 80))}my")
+  buttons = tab.texts(css(".sheet button")).filter(label => label.starts_with("Copy"))
+  for i, button in buttons {
+    tab.press_in(button, "enter")
+    expect tab.count(role(:field)) == 1 and tab.is_focused(role(:field))
+    expect tab.value(role(:field)) == Copier.write.calls[i].args.text
+    tab.press("escape")
+    expect tab.is_focused(button)
+  }
+
+  expect Copier.write.calls.size == 2
 }
 
 test "stumbles are marked, and the tally counts only the stories that were finished" {

@@ -2,25 +2,13 @@
 import browser
 import icons { Icon }
 import widgets/toasts
+import ./by_hand { CopyByHand }
 import ./captions { Words }
 import ./copier { Copier }
 import ./rules/bulletin { Bulletin }
 import ./rules/link
 import ./show
 import ./playback
-
-action copy_text(text: Text, notice: Text) {
-  queue if running
-
-  if await Copier.write(text) is :copied {
-    toasts.show(notice, kind: :success, duration: 2s)
-  } else {
-    toasts.show(
-      "This browser wouldn’t copy it. Select the words and copy them by hand.",
-      kind: :error,
-    )
-  }
-}
 
 // The sheet takes the focus, and not a button, so that one last jump can't throw it away unread.
 pub view Transcript(spoken: Bulletin) {
@@ -41,6 +29,18 @@ pub view Transcript(spoken: Bulletin) {
 }
 
 view Buttons(spoken: Bulletin) {
+  var uncopied: Text? = none
+
+  action copy_text(text: Text, notice: Text) {
+    queue if running
+
+    if await Copier.write(text) is :copied {
+      toasts.show(notice, kind: :success, duration: 2s)
+    } else {
+      @uncopied = text
+    }
+  }
+
   is_silent = spoken.said.is_empty()
 
   <footer>
@@ -64,6 +64,9 @@ view Buttons(spoken: Bulletin) {
       if show.received is none { "Go live again" } else { "Make your own" }
     </button>
   </footer>
+  if @uncopied is some(text) {
+    <CopyByHand key={text} text={text} on.close={@uncopied = none}/>
+  }
 }
 
 fn address_of(spoken: Bulletin) -> Text {

@@ -69,8 +69,8 @@ test "a refused copy says so, and can be tried again" with Copier = FussyCopier 
   (button, success) = each(("Copy text", "Transcript copied"), ("Copy link", "Link copied"))
   tab = test_tabs.open_tab("/?bulletin=pig-weds-nasa-again")
   tab.click(button)
-  expect tab.is_visible("This browser wouldn’t copy it. Select the words and copy them by hand.")
-  expect not tab.is_visible(success)
+  expect tab.is_visible("Copy it by hand") and not tab.is_visible(success)
+  tab.click("Done")
   expect tab.texts(css(".stories p")) == ["PIG WEDS NASA AGAIN."]
 
   Copier.is_willing = true

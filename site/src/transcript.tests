@@ -122,6 +122,14 @@ test "a late press of Space doesn't throw the transcript away" {
   expect tab.is_visible("Tonight’s bulletin")
 }
 
+test "a reload doesn't throw the transcript away" {
+  tab = start()
+  word = land_on(tab, [:verb])
+  finish(tab)
+  tab.reload()
+  expect tab.texts(css(".stories p")) == [word]
+}
+
 test "the next run starts afresh, even if a key was held as the last one ended" {
   set_time_limit(2m)
   tab = start()

@@ -130,6 +130,46 @@ test "a reload doesn't throw the transcript away" {
   expect tab.texts(css(".stories p")) == [word]
 }
 
+type Mishap = reload | leave_and_return | hide | read_help | play_back | escape
+
+test "from the end of a run, only going live loses its bulletin" (mishaps: [Mishap; 3]) {
+  set_time_limit(2m)
+  tab = test_tabs.open_tab(each("/", "/?bulletin=a-friend", "/?bulletin=pig-weds-nasa-again"))
+  tab.set_frame_rate(10)
+  tab.click(css("button.primary"))
+  wait(400ms)
+  words = "{land_on(tab, [:verb])} {land_on(tab, [:noun, :adjective])}"
+  expect test_tabs.becomes_true(30s, () => tab.is_visible("OFF AIR"))
+
+  // The first of these comes while the test card is up.
+  for mishap in mishaps {
+    match mishap {
+      :reload => tab.reload()
+      :leave_and_return => {
+        tab.visit("/?elsewhere")
+        tab.back()
+      }
+      :hide => {
+        tab.hide()
+        tab.show()
+      }
+      :read_help => {
+        tab.click("How to play")
+        tab.click("Got it")
+      }
+      :play_back => if tab.is_visible("Play it back") { tab.click("Play it back") }
+      :escape => tab.press("escape")
+    }
+
+    wait(2s)
+    expect tab.texts(css(".stories p")) == [words]
+  }
+
+  tab.click(css("button.primary"))
+  tab.reload()
+  expect tab.is_visible("Go live")
+}
+
 test "the next run starts afresh, even if a key was held as the last one ended" {
   set_time_limit(2m)
   tab = start()

@@ -23,7 +23,8 @@ live best = storage.slot("best audience", 0)
 pub live best_audience = @best.value
 pub var is_record = false
 
-// A friend's bulletin, if the page was opened by their link. It lasts until the player goes live.
+// The bulletin that was in the address as the page loaded: a friend's, or the player's own from
+// before a reload. It lasts until the player goes live.
 pub var received: Bulletin? = none
 
 pub live spoken = @received else @run.bulletin
@@ -51,7 +52,8 @@ pub fn go_live() {
 
 fn reset() {
   playback.stop()
-  if @received.take() is not none { router.replace("?") }
+  @received = none
+  router.replace("?")
   @run = new_run()
   @player = Controls()
 }
@@ -112,6 +114,9 @@ fn cut_off() {
   @is_record = viewers > @best_audience
   if @is_record { @best.change(it => it = max(it, viewers)) }
   delivery.play(:test_tone)
+
+  // The address keeps the bulletin, so that a reload doesn't lose it.
+  if not @run.bulletin.said.is_empty() { router.replace("?bulletin={link.encode(@run.bulletin)}") }
   @phase = :cut_off
 }
 

@@ -132,9 +132,14 @@ test "a reload doesn't throw the transcript away" {
 
 type Mishap = reload | leave_and_return | hide | read_help | play_back | escape
 
-test "from the end of a run, only going live loses its bulletin" (mishaps: [Mishap; 3]) {
+test "from the end of a run, only going live loses its bulletin" {
   set_time_limit(2m)
-  tab = test_tabs.open_tab(each("/", "/?bulletin=a-friend", "/?bulletin=pig-weds-nasa-again"))
+  (address, first) = each(
+    ("/", Mishap.read_help),
+    ("/?bulletin=damaged", Mishap.leave_and_return),
+    ("/?bulletin=pig-weds-nasa-again", Mishap.reload),
+  )
+  tab = test_tabs.open_tab(address)
   tab.set_frame_rate(10)
   tab.click(css("button.primary"))
   wait(400ms)
@@ -142,7 +147,8 @@ test "from the end of a run, only going live loses its bulletin" (mishaps: [Mish
   expect test_tabs.becomes_true(30s, () => tab.is_visible("OFF AIR"))
 
   // The first of these comes while the test card is up.
-  for mishap in mishaps {
+  for turn in 0..Mishap.all.size {
+    mishap = Mishap.all[(Int(first) + turn) % Mishap.all.size]
     match mishap {
       :reload => tab.reload()
       :leave_and_return => {
@@ -157,7 +163,7 @@ test "from the end of a run, only going live loses its bulletin" (mishaps: [Mish
         tab.click("How to play")
         tab.click("Got it")
       }
-      :play_back => if tab.is_visible("Play it back") { tab.click("Play it back") }
+      :play_back => tab.click("Play it back")
       :escape => tab.press("escape")
     }
 
@@ -200,7 +206,7 @@ test "a record is kept after a reload, and a worse run doesn't replace it" {
   expect tab.texts(css(".record")) == ["New record {viewers} viewers"]
 
   tab.reload()
-  tab.click("Go live")
+  tab.click("Make your own")
   finish(tab)
   expect tab.texts(css(".record")) == ["Your record {viewers} viewers"]
 }

@@ -45,3 +45,12 @@ test "keys that are pressed before the run don't carry into it" {
   wait(1s)
   expect offset(tab, ".cursor") == (320.0, 240.0)
 }
+
+test "a jump that comes too late doesn't turn the sound back on" {
+  tab = start()
+  tab.click("Turn sound off")
+  tab.set_frame_rate(10)
+  expect test_tabs.becomes_true(30s, () => tab.is_visible("OFF AIR"))
+  tab.press("space")
+  expect tab.is_visible("Turn sound on")
+}

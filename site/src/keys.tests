@@ -54,3 +54,20 @@ test "a jump that comes too late doesn't turn the sound back on" {
   tab.press("space")
   expect tab.is_visible("Turn sound on")
 }
+
+test "from a run to its transcript, no key that moves the cursor presses a button" {
+  set_time_limit(2m)
+  tab = start()
+  tab.set_frame_rate(10)
+  tab.focus(each("Pause", "Turn sound off", "How to play"))
+  expect test_tabs.becomes_true(30s, () => offset(tab, ".script").1 < -230.0)
+
+  // A jump from this high ends the run, and then the test card is up for 1.4 s.
+  for _ in 0..6 {
+    for key in ["space", "down", "s", "left", "a", "right", "d"] { tab.press(key) }
+    expect tab.is_visible("Turn sound off") and not tab.is_visible("Got it")
+    wait(500ms)
+  }
+
+  expect tab.is_visible("Tonight’s bulletin")
+}

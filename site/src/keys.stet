@@ -12,7 +12,10 @@ table side_of(code: Str) -> Side? {
 
 pub fn press(event: KeyEvent) {
   toolbar.press(event)
-  if show.phase != :on_air or event.ctrl or event.meta or event.alt { return }
+
+  // The test card soaks up the last keys of a run, or Space would press the button that has the
+  // focus.
+  if show.phase is not :on_air | :cut_off or event.ctrl or event.meta or event.alt { return }
   if side_of(event.code) is some(side) {
     event.prevent_default()
     show.hold(side)

@@ -15,6 +15,15 @@ test "a held key runs the cursor off the edge and glides, and letting go drops i
   expect offset(tab, ".cursor").0 == x and offset(tab, ".cursor").1 >= 324.0
 }
 
+test "the cursor runs on while ← is held, though A is let go" {
+  tab = start()
+  tab.key_down("left")
+  tab.key_down("a")
+  tab.key_up("a")
+  wait(600ms)
+  expect offset(tab, ".cursor").0 < 120.0
+}
+
 test "Down, S and Space each jump straight down" {
   tab = start()
   tab.press(each("down", "s", "space"))

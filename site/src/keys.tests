@@ -24,6 +24,35 @@ test "the cursor runs on while ← is held, though A is let go" {
   expect offset(tab, ".cursor").0 < 120.0
 }
 
+test "whichever keys go down and up, the cursor follows the latest that's still held" {
+  set_time_limit(2m)
+  tab = start()
+  tab.set_frame_rate(100)
+  wait(100ms)
+  var held = List<Text>()
+
+  // Each pair of keys goes down, and then comes up in either order. The cursor stays on its mark.
+  keys = ["left", "right", "a", "d"]
+  for first in keys {
+    for second in keys.filter(key => key != first) {
+      for key in [first, second, first, second, first, second, second, first] {
+        if held.find(key) is some(at) {
+          tab.key_up(held.remove(at))
+        } else {
+          tab.key_down(key)
+          held.push(key)
+        }
+
+        before = offset(tab, ".cursor").0
+        wait(10ms)
+        moved = offset(tab, ".cursor").0 - before
+        expect (moved < 0.0) == (held.last() is some("left" | "a"))
+        expect (moved > 0.0) == (held.last() is some("right" | "d"))
+      }
+    }
+  }
+}
+
 test "Down, S and Space each jump straight down" {
   tab = start()
   tab.press(each("down", "s", "space"))

@@ -1,13 +1,15 @@
 // What the keyboard does.
-import ./rules/controls { Side }
+import ./rules/controls { Key }
 import ./show
 import ./toolbar
 
 // These go by the physical key, so A, S and D are in the same places on any layout.
-table side_of(code: Str) -> Side? {
-  "ArrowLeft" or "KeyA"  => :left
-  "ArrowRight" or "KeyD" => :right
-  _                      => none
+table steering_key(code: Str) -> Key? {
+  "ArrowLeft"  => :left
+  "KeyA"       => :a
+  "ArrowRight" => :right
+  "KeyD"       => :d
+  _            => none
 }
 
 pub fn press(event: KeyEvent) {
@@ -16,9 +18,9 @@ pub fn press(event: KeyEvent) {
   // The test card soaks up the last keys of a run, or Space would press the button that has the
   // focus.
   if show.phase is not :on_air | :cut_off or event.ctrl or event.meta or event.alt { return }
-  if side_of(event.code) is some(side) {
+  if steering_key(event.code) is some(key) {
     event.prevent_default()
-    show.hold(side)
+    show.hold(key)
   } else if event.code is "ArrowDown" | "KeyS" | "Space" {
     event.prevent_default()
     if not event.repeat { show.jump() }
@@ -26,5 +28,5 @@ pub fn press(event: KeyEvent) {
 }
 
 pub fn release(event: KeyEvent) {
-  if side_of(event.code) is some(side) { show.release(side) }
+  if steering_key(event.code) is some(key) { show.release(key) }
 }

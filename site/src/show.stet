@@ -5,7 +5,7 @@ import widgets/toasts
 import ./delivery
 import ./playback
 import ./rules/bulletin { Bulletin }
-import ./rules/controls { Controls, Side }
+import ./rules/controls { Controls, Key }
 import ./rules/cursor { pixel }
 import ./rules/game { Game }
 import ./rules/link
@@ -69,7 +69,7 @@ action ignore_clicks() {
 pub fn pause() {
   if @phase != :on_air { return }
   @phase = :paused
-  for side in Side.all { release(side) }
+  for key in Key.all { release(key) }
 }
 
 task pause_when_left {
@@ -79,9 +79,9 @@ task pause_when_left {
   }
 }
 
-pub fn hold(side: Side) { @player.hold(side) }
+pub fn hold(key: Key) { @player.hold(key) }
 
-pub fn release(side: Side) { @player.release(side) }
+pub fn release(key: Key) { @player.release(key) }
 
 pub fn jump() { @player.jump() }
 

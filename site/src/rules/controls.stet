@@ -2,9 +2,12 @@
 import ./cursor { Input, Stride, pixel, run_speed }
 import ./game { Game }
 
-pub table Side | sign: Int {
-  left         | -1
-  right        | 1
+// The keys that steer.
+pub table Key | sign: Int {
+  left        | -1
+  a           | -1
+  right       | 1
+  d           | 1
 }
 
 // A held key builds up to full speed, so that a tap makes a small correction.
@@ -14,9 +17,9 @@ const stride_gain = 3
 // A spot on a line that the player has pointed at. `x` is in pixels.
 pub data Aim { key line_index: Int, x: Int }
 
-// If both sides are held, the later one wins.
+// If several keys are held, the latest wins.
 pub type Controls {
-  held: List<Side> = [],
+  held: List<Key> = [],
   held_ms: Int = 0,
   wants_jump: Bool = false,
   pub readonly aims: List<Aim> = [],
@@ -24,14 +27,14 @@ pub type Controls {
 
 pub fn Controls.new() -> Controls { Controls {} }
 
-pub fn Controls.hold(edit self, side: Side) {
-  if @held.has(side) { return }
-  @held.push(side)
+pub fn Controls.hold(edit self, key: Key) {
+  if @held.has(key) { return }
+  @held.push(key)
   @held_ms = 0
   @aims.clear()
 }
 
-pub fn Controls.release(edit self, side: Side) { @held.retain(other => other != side) }
+pub fn Controls.release(edit self, key: Key) { @held.retain(other => other != key) }
 
 pub fn Controls.jump(edit self) { @wants_jump = true }
 
@@ -53,10 +56,10 @@ pub fn Controls.next_input(edit self, run: Game) -> Input {
     return Input { stride: stride_for(aim.x * pixel - run.cursor.x), jumps: true }
   }
 
-  side = @held.last() else return Input { jumps: @wants_jump }
+  key = @held.last() else return Input { jumps: @wants_jump }
   @held_ms += 1
   Input {
-    stride: stride_for(side.sign * (first_stride + stride_gain * @held_ms)),
+    stride: stride_for(key.sign * (first_stride + stride_gain * @held_ms)),
     jumps: @wants_jump,
   }
 }

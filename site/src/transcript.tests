@@ -198,6 +198,14 @@ test "equalling the record isn't a new one" {
   expect tab.texts(css(".record")) == ["Your record {viewers} viewers"]
 }
 
+test "another tab's record isn't announced as this run's" {
+  tab = start()
+  _ = land_on(tab, [:noun, :adjective])
+  finish(tab)
+  tab.store(:local, "best audience", "99000")
+  expect tab.texts(css(".record")) == ["Your record 99,000 viewers"]
+}
+
 test "a record is kept after a reload, and a worse run doesn't replace it" {
   set_time_limit(2m)
   tab = start()

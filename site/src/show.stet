@@ -21,7 +21,10 @@ pub var player = Controls()
 
 live best = storage.slot("best audience", 0)
 pub live best_audience = @best.value
-pub var is_record = false
+
+// The record that the last run set, if it did. Another tab may have beaten it since.
+var record_set: Int? = none
+pub live is_record = @record_set == @best_audience
 
 // The bulletin that was in the address as the page loaded: a friend's, or the player's own from
 // before a reload. It lasts until the player goes live.
@@ -111,8 +114,8 @@ fn ms_between(last_frame: F64, now: F64) -> Int {
 
 fn cut_off() {
   viewers = @run.ratings.viewers
-  @is_record = viewers > @best_audience
-  if @is_record { @best.change(it => it = max(it, viewers)) }
+  @record_set = if viewers > @best_audience { viewers } else { none }
+  if @record_set is not none { @best.change(it => it = max(it, viewers)) }
   delivery.play(:test_tone)
 
   // The address keeps the bulletin, so that a reload doesn't lose it.

@@ -27,6 +27,14 @@ test "the studio, the prompter and each card fit the window, with no scrolling" 
   expect lies_within(tab, ".headline", ".lower-third")
 }
 
+test "a small phone shows the transcript, and the whole of each button" {
+  tab = open_tab("/?bulletin=pig-weds-nasa-again")
+  tab.store(:local, "best audience", "691300")
+  tab.resize(320, 454)
+  expect lies_within(tab, ".stories p", ".stories")
+  expect not tab.overflows_horizontally(css(".sheet"))
+}
+
 test "the prompter shows its screen from edge to edge, so no word is cropped" {
   set_time_limit(2m)
   (width, height) = each((1920, 1080), (360, 640), (844, 390))

@@ -1,4 +1,5 @@
-import test_tabs { BrowserTab, css, open_tab }
+import test_tabs { BrowserTab, css, open_tab, wait }
+import ./helpers
 
 with test_tabs
 
@@ -33,6 +34,46 @@ test "a small phone shows the transcript, and the whole of each button" {
   tab.resize(320, 454)
   expect lies_within(tab, ".stories p", ".stories")
   expect not tab.overflows_horizontally(css(".sheet"))
+}
+
+// A phone's browser takes some of its screen, and a zoom of 400% leaves a laptop 320 by 256.
+fn in_small_windows(tab: BrowserTab, check: fn()) {
+  for width in [320, 375, 480, 568, 844] {
+    for height in [256, 330, 454, 548, 700] {
+      tab.resize(width, height)
+      for part in ["html", "main > header", ".gauges"] {
+        expect not tab.overflows_horizontally(css(part))
+      }
+
+      expect lies_within(tab, ".prompter", ".page") and lies_within(tab, ".headline", ".studio")
+      check()
+    }
+  }
+}
+
+test "no small window cuts off the title card, the game or its figures" {
+  set_time_limit(4m)
+  tab = open_tab("/")
+  in_small_windows(tab, () => {
+    expect lies_within(tab, ".pitch", ".prompter") and lies_within(tab, ".controls", ".prompter")
+  })
+
+  tab.set_frame_rate(10)
+  tab.click("Go live")
+  wait(400ms)
+  while tab.texts(css(".gauges dd"))[0].size < "10,000".size { _ = helpers.tell_story(tab) }
+  in_small_windows(tab, () => { expect lies_within(tab, ".screen", ".prompter") })
+}
+
+test "no small window cuts off the transcript or its buttons" {
+  set_time_limit(4m)
+  tab = open_tab("/?bulletin={"suspicious-weatherman-hypnotises-hollywood-whenever-".repeat(60)}my")
+  tab.store(:local, "best audience", "691300")
+  in_small_windows(tab, () => {
+    expect tab.bounding_box(css(".stories")).height >= 50.0
+    expect lies_within(tab, ".sheet footer", ".prompter")
+    expect not tab.overflows_horizontally(css(".sheet footer"))
+  })
 }
 
 test "the prompter shows its screen from edge to edge, so no word is cropped" {

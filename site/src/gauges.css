@@ -2,12 +2,13 @@
   display: grid;
   grid-template-columns: 3fr 2fr 2fr;
   gap: 1px;
+  container-type: inline-size;
   margin: 0;
   overflow: hidden;
   border-radius: 12px;
 }
 
-.gauges div { padding: 0.6rem 1rem; background: #ffffff10 }
+.gauges div { padding: 0.6rem min(1rem, 3cqw); background: #ffffff10 }
 
 dt, .hint b {
   color: var(--dim);
@@ -17,7 +18,7 @@ dt, .hint b {
   text-transform: uppercase;
 }
 
-dd { margin: 0; font: 700 1.9rem/1.2 var(--font-prompter); transform-origin: left }
+dd { margin: 0; font: 700 min(1.9rem, 8cqw)/1.2 var(--font-prompter); transform-origin: left }
 .rising { color: var(--amber); animation: swell 0.5s }
 .jolted { animation: swell 0.5s, redden 1.2s }
 
@@ -37,14 +38,14 @@ dd { margin: 0; font: 700 1.9rem/1.2 var(--font-prompter); transform-origin: lef
 @keyframes swell { from { scale: 1.4 } }
 @keyframes redden { 0%, 50% { color: var(--bad) } }
 
-@media (orientation: portrait), (max-height: 500px) {
+@media (orientation: portrait), (max-width: 35rem), (max-height: 500px) {
   .gauges div {
     display: flex;
     align-items: baseline;
     justify-content: space-between;
-    padding: 0.35rem 0.6rem;
+    padding: 0.35rem min(0.6rem, 2cqw);
   }
 
   dt { font-size: 0.6rem; letter-spacing: 0.06em }
-  dd { font-size: 1rem; transform-origin: right }
+  dd { font-size: min(1rem, 5cqw); transform-origin: right }
 }

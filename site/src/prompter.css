@@ -1,6 +1,7 @@
 .screen {
   display: block;
-  width: 100%;
+  width: min(100%, var(--screen-width, 100%));
+  margin-inline: auto;
   overflow: visible;
   clip-path: inset(0 -5%);
   background: radial-gradient(circle at 50% 55%, #0d1424, #04060b 65%);

@@ -1,0 +1,76 @@
+#!/usr/bin/env -S python3 -B
+"""A word's platform is exactly as wide as it looks, in the pixels of a screenshot.
+
+A page test can measure a slab's box, but can't see that it's faint or has a glow.
+"""
+import time
+from chromium import Browser
+
+# The game's time passes only while `isRolling`, so that two screenshots can be compared.
+HELD_CLOCK = """{
+  const request = requestAnimationFrame;
+  let now = 0;
+  window.isRolling = false;
+  window.requestAnimationFrame = then => request(() => then(now += isRolling ? 16 : 0));
+}"""
+
+# Gives how much the colour of each pixel in some rows differs between two pictures.
+DIFFERENCES = """async (pictures, rows) => {
+  const [first, second] = await Promise.all(pictures.map(async picture => {
+    const bytes = Uint8Array.from(atob(picture), letter => letter.charCodeAt(0));
+    const bitmap = await createImageBitmap(new Blob([bytes]));
+    const pen = new OffscreenCanvas(bitmap.width, bitmap.height).getContext("2d");
+    pen.drawImage(bitmap, 0, 0);
+    return rows.map(y => pen.getImageData(0, y, bitmap.width, 1).data);
+  }));
+  return first.map((row, i) => Array.from({ length: row.length / 4 }, (_, x) =>
+    Math.max(...[0, 1, 2].map(c => Math.abs(row[4 * x + c] - second[i][4 * x + c])))));
+}"""
+
+# These are out of 255.
+LEAST_FOR_A_TARGET = 150
+LEAST_FOR_A_LATER_LINE = 30
+MOST_FOR_NO_PAINT = 2
+
+
+def check_slabs(browser):
+    bottom = browser.boxes(".screen")[0]["bottom"]
+    targets = browser.boxes(".next rect, .read rect")
+    slabs = [box for box in browser.boxes(".word rect, .read rect") if box["bottom"] < bottom]
+    tops = sorted({slab["top"] for slab in slabs})
+    assert targets and len(tops) >= 3
+
+    pictures = []
+    for visibility in ["hidden", ""]:
+        browser.run(f"""document.querySelectorAll(".line, .read")
+            .forEach(line => line.style.visibility = "{visibility}")""")
+        pictures.append(browser.call("Page.captureScreenshot")["data"])
+
+    # One row runs above the letters, and one through them. An edge may fall within a pixel.
+    for depth in [2, 16]:
+        rows = browser.run(f"({DIFFERENCES})({pictures}, {[int(top) + depth for top in tops]})")
+        for top, row in zip(tops, rows):
+            line = [slab for slab in slabs if slab["top"] == top]
+            least = LEAST_FOR_A_TARGET if line[0] in targets else LEAST_FOR_A_LATER_LINE
+            for x, paint in enumerate(row):
+                if all(x + 2 < slab["left"] or slab["right"] + 1 < x for slab in line):
+                    assert paint <= MOST_FOR_NO_PAINT, f"there's paint off a slab, at {x}, {top}"
+                elif depth == 2 and any(slab["left"] + 1 < x < slab["right"] - 2 for slab in line):
+                    assert paint >= least, f"a slab is faint at {x}, {top}: {paint}"
+
+
+with Browser() as browser:
+    browser.open(first=HELD_CLOCK)
+    browser.click("button.primary")
+    time.sleep(0.5)
+    check_slabs(browser)
+
+    # It lands on a word that doesn't fit, and then on one that does.
+    for count, word in [(1, ".next .word:not(.suggested)"), (2, ".next .suggested")]:
+        browser.click(word)
+        browser.wait_until("document.querySelector('.aim')")
+        browser.run("isRolling = true")
+        browser.wait_until(f"document.querySelectorAll('.read').length == {count}")
+        browser.run("isRolling = false")
+        time.sleep(0.2)
+        check_slabs(browser)

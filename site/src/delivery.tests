@@ -42,6 +42,14 @@ test "turning the sound off stops her in mid-word" with test_tabs, Speakers = Si
   expect Speakers.hush.calls.size == hushes + 1
 }
 
+test "Stop stops her in mid-word" with test_tabs, Speakers = SilentSpeakers {} {
+  tab = test_tabs.open_tab("/?bulletin=weatherman-hypnotises-nasa-again")
+  tab.click("Play it back")
+  hushes = Speakers.hush.calls.size
+  tab.click("Stop")
+  expect Speakers.hush.calls.size == hushes + 1 and tab.count(test_tabs.css(".bubble")) == 0
+}
+
 test "the sound stays off, even on the next visit" with test_tabs, Speakers = SilentSpeakers {} {
   test_tabs.open_tab("/").press("m")
   tab = start()

@@ -30,9 +30,13 @@ pub action read_out(said: Said) {
   @saying = none
 }
 
-pub fn open_programme() {
+pub fn fall_silent() {
   @saying = none
   Speakers.hush()
+}
+
+pub fn open_programme() {
+  fall_silent()
   play(:opening)
 
   // Safari lets a page speak only once it has done so during a click or a key press.

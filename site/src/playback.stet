@@ -20,6 +20,7 @@ pub action start(spoken: Bulletin) {
 
 pub fn stop() {
   start.stop()
+  delivery.fall_silent()
   @so_far = none
 }
 

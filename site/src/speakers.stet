@@ -18,6 +18,7 @@ pub BrowserSpeakers is Speakers {
 
   fn hush(self) {
     if can_speak() { window.speech_synthesis.cancel() }
+    stop_notes()
   }
 }
 
@@ -68,6 +69,21 @@ fn notes_of(jingle: Jingle) -> List<Note> {
 // A browser allows sound only after a click or a key press, so this is made for the first jingle.
 var audio: AudioContext? = none
 
+// Every note goes out through this, so that unplugging it stops those that are still to come.
+var outlet: GainNode? = none
+
+fn outlet_of(context: AudioContext) -> GainNode {
+  if @outlet is some(plugged_in) { return plugged_in }
+  fresh = GainNode(context)
+  fresh.connect(context.destination)
+  @outlet = fresh
+  fresh
+}
+
+fn stop_notes() {
+  if @outlet.take() is some(plugged_in) { plugged_in.disconnect() }
+}
+
 fn play_notes(notes: [Note]) {
   if @audio is none and window.supports("AudioContext") { @audio = AudioContext() }
   context = @audio else return
@@ -78,7 +94,7 @@ fn play_notes(notes: [Note]) {
     volume.gain.set_value_at_time(0.14, start)
     volume.gain.exponential_ramp_to_value_at_time(0.001, start + note.length)
     tone.connect(volume)
-    volume.connect(context.destination)
+    volume.connect(outlet_of(context))
     tone.start(start)
     tone.stop(start + note.length)
   }

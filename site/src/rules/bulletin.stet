@@ -34,6 +34,18 @@ pub fn Story.last_pictures(self, count: Int) -> List<Text> {
 }
 
 pub type Bulletin { pub readonly said: List<Said> = [], pub readonly stage: Stage = :start }
+  // Only the words that she has said decide how far the sentence has got, and which were stumbles.
+  claim @stage == stage_reached(@said)
+  claim every i, one in @said {
+    one.is_stumble == not can_continue(stage_reached(@said[..i]), one.word.part)
+  }
+
+// Where these words leave a sentence, passing over any that don't fit.
+spec fn stage_reached(said: [Said]) -> Stage {
+  latest = said.last() else return :start
+  before = stage_reached(said[..said.size - 1])
+  stage_after(before, latest.word.part) else before
+}
 
 pub fn Bulletin.new() -> Bulletin {
   claim result.said.is_empty() and result.stage == :start

@@ -186,6 +186,13 @@ fn Game.land(edit self, line_index: Int, platform: Platform) -> Landing {
   proved require 0 <= line_index == @next_index - 1 and @lines[line_index].platforms.has(platform)
   proved require every landing in @landings { landing.line_index < line_index }
   proved require is_above(@cursor.x, platform)
+  claim result.platform == platform
+  claim @scroll.breath_left
+    == if old @bulletin.stage == :complete and platform.word.part == :ending {
+      max(old @scroll.breath_left, scroll.breath_ms)
+    } else {
+      old @scroll.breath_left
+    }
 
   @cursor.land(platform.span(), line_y(line_index) * pixel)
   said = @bulletin.say(platform.word)

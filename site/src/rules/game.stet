@@ -83,6 +83,8 @@ pub type Game {
         and @cursor.y == cue_mark_y * pixel
     }
   }
+  // The cursor stays within the screen's width.
+  claim cursor.half_width * pixel <= @cursor.x <= (line.line_width - cursor.half_width) * pixel
   // Nobody loses by falling off the bottom.
   claim @cursor.y - @scroll.top <= screen_height * pixel
 
@@ -122,6 +124,9 @@ pub fn Game.step(edit self, input: Input) -> Landing? {
   } else {
     @next_index == old @next_index + 1
   }
+
+  // The cursor moves across only as it's steered, so no word can pull it in or push it off.
+  claim min(0, input.stride) <= @cursor.x - old @cursor.x <= max(0, input.stride)
 
   // On reaching a line, the cursor lands if any of it is over a word, and it lands on that word.
   spec next_line = (old @lines)[old @next_index]

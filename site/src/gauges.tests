@@ -1,5 +1,6 @@
 import test_tabs { BrowserTab, css }
 import ./helpers { jump_at, land_on, next_words, part_of, slab_edges, start, tell_story }
+import ./rules/grammar { Part, can_continue }
 
 with test_tabs
 
@@ -32,6 +33,17 @@ test "the hint follows the sentence, and a stumble leaves it as it was" {
   expect tab.is_visible("Start a story. Who’s it about?")
   _ = helpers.name_something(tab)
   expect tab.is_visible("A verb. What do they do?")
+}
+
+test "each hint asks for something, and only for what fits" {
+  cues: List<(Text, Part)> = [
+    ("Who", :noun), ("Who", :proper_name), ("noun", :noun), ("name", :proper_name),
+    ("adjective", :adjective), ("verb", :verb), ("End", :ending), ("Start", :opener),
+  ]
+  for stage in Stage.all {
+    asked = cues.filter(cue => wanted(stage).contains(cue.0))
+    expect not asked.is_empty() and asked.all(cue => can_continue(stage, cue.1))
+  }
 }
 
 test "the words that are picked out follow the sentence" {

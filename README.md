@@ -5,13 +5,13 @@ The teleprompter has run away, and you're its cursor. Jump down the rising words
     CACTUS BANS WIZARD BUT SNAIL SUES SOCK OVERNIGHT.
     PIE IGNORES VOLCANO DAILY.
 
-Copy it as text, have her read it back, or copy a link at which she'll read it to a friend.
+Copy it as text, have her read it back, or copy a link at which she'll read it to a friend. If the browser refuses to copy, you're given the text or the link, ready selected.
 
 It's a web page of HTML and SVG, written in Stet. Stet's pages are experimental, and this one has been tried only in Chromium.
 
     stet run --watch    # serves it, and needs Node 22.15 or later
     stet prove
-    stet test           # many of the tests need Chromium
+    stet test --scripts # many of the tests need Chromium, and the scripts in test/ need Python too
     stet release        # writes the site to site/dist
 
 ## Playing
@@ -25,12 +25,13 @@ It's a web page of HTML and SVG, written in Stet. Stet's pages are experimental,
 | Turn the sound on or off | M |
 | Read the help | ? |
 
-- The grammar is that of headlines: who, does what, to whom, and a word such as AGAIN. that ends the sentence. It's written out at the top of [grammar.stet](site/src/rules/grammar.stet). It's narrower than English, so a noun can't follow a noun.
+- The grammar is that of headlines: who, does what, to whom, and a word such as AGAIN. that ends the sentence. It's written out at the top of [grammar.stet](site/src/rules/grammar.stet). It's narrower than English, so a noun can't follow a noun, and each word has one part of speech: GIANT is always an adjective.
 - The words that fit are green until you've finished your first story.
 - A stumble goes into the transcript, and the sentence carries on from before it. Her "er" isn't a word that was landed on, so it's left out.
 - Each line gives one word at most. Fall through a gap, and it gives none.
 - A word that fits wins from 100 viewers, for ten letters, to 1,000, for one. That's multiplied by your streak, which each finished story raises, up to ×5. A stumble or a missed line ends the streak.
 - The scroll's speed never drops, but it waits for a breath after each story. Only the top edge ends a run, since a cursor that gets low pulls the script up after it.
+- When a run ends, its bulletin goes into the address, so a reload opens it as a link would. Going live again discards it, and a run that's under way isn't kept.
 - The browser keeps your largest audience, and whether the sound is on. Her voice is the browser's own, and where there's none, her words are still shown.
 
 ## The rules that it keeps
@@ -39,22 +40,22 @@ The proofs are about the rules in site/src/rules, and stop where the page begins
 
 **The transcript is exactly the words landed on, in order.**
 - Proved: a run starts with no words, each landing adds that platform's word, and nothing else adds, removes or moves one. Each word came from a line that the cursor has reached, and no line gives two. The text to copy is just those words, in order, with one space or line break between each and the next.
-- Only tested: that the line breaks come after the stories, and that the page shows, speaks, copies and links those words. The longest run that's tested on the page has fifty words.
+- Only tested: that the line breaks come after the stories, and that the page shows, speaks, copies and links those words, lets them be copied by hand, and keeps them through a reload. The longest run that's tested on the page has fifty words.
 
 **Every new line offers at least one word that can continue the sentence.** A line is on screen long before anyone knows what you'll land on above it, so each has a word for every stage that a sentence can be at.
 - Proved: every line has such words, is written before it comes on screen, and never changes. So after any landings, stumbles and misses, the next line has a word that the grammar's table accepts, and one that it refuses. Its words lie within the screen's width, and too far apart for the cursor to overlap two.
-- Only tested: that the grammar's table agrees with its written rules (for up to eight words), that the page draws each line and crops none, and that either end of a line is within reach, after a landing or a miss.
+- Only tested: that the grammar's table agrees with its written rules (for up to eight words), that each word is dealt with its own part of speech, that the page draws each line and crops none, and that either end of a line is within reach, after a landing or a miss.
 
 **A word's platform is exactly as wide as it looks.** The cursor overlaps a word if some point across the screen is within both its own width and that word's cells. Edges that only meet don't count.
-- Proved: a platform is one cell wide for each character. When the cursor reaches a line, it lands on a word if, and only if, it overlaps that word. It then stands on top of it, and unless it jumps, it stays for just as long as it overlaps it.
-- Only tested, in Chromium: that each slab and its letters are drawn at that place and width, before and after a landing, and that the cursor is drawn where it is and as wide as it lands. The tests also feel for the edges of the paint, so they'd notice an outline, a round corner or a clip.
-- Not checked: colour. A slab that was made faint, or given a glow, would pass.
+- Proved: a platform is one cell wide for each character. The cursor moves across only as it's steered. When it reaches a line, it lands on a word if, and only if, it overlaps that word. It then stands on top of it, and unless it jumps, it stays for just as long as it overlaps it.
+- Only tested, in Chromium: that each slab and its letters are drawn at that place and width, before and after a landing, and that the cursor is drawn where it is and as wide as it lands. The tests also feel for the edges of the paint, so they'd notice an outline, a round corner or a clip. A script reads a screenshot's pixels at one window size, and would notice a slab that's faint or has a glow.
+- Not checked: the colours of the letters and the cursor.
 
 **The scroll.**
-- Proved: she stumbles on just the words that the grammar's table refuses, each stumble speeds the scroll up, and its speed never drops. A breath follows each finished story, and no other word. The script rises except during a breath, when only a low cursor can move it. Only the top edge ends a run, and the cursor never drops below the screen.
-- Only tested: the speeds, that a breath lasts 0.7 s, that the pace is the same from ten frames a second up, and that a stall plays a tenth of a second at most.
+- Proved: she stumbles on just the words that the grammar's table refuses after those that she has said, each stumble speeds the scroll up, and its speed never drops. A breath follows each finished story, and no other word. The script rises except during a breath, when only a low cursor can move it. Only the top edge ends a run, and the cursor never drops below the screen.
+- Only tested: the speeds, that the script rises no faster than them unless it's pulled, that the cursor answers the controls at all, that a breath lasts 0.7 s, that the pace is the same from ten frames a second up, and that a stall plays a tenth of a second at most.
 
-The controls, the pause, the scores and the layout are only tested. So is the notice for a refused clipboard, with a stand-in that refuses, though it's proved that the real clipboard's answer is passed on. The test of leaving the window does so by tabbing out of the page. The tests check what's sent to the speakers, but nobody has listened to it.
+The controls, the pause, the scores and the layout are only tested, the layout in windows from 320 by 256 up, of which the shortest scroll. So is the dialog for a refused clipboard, with a stand-in that refuses, though it's proved that the real clipboard is asked and its answer passed on. The test of leaving the window does so by tabbing out of the page. The tests check what's sent to the speakers, and a script measures that the jingles sound and can be stopped, but nobody has listened to them or to her voice.
 
 One rule is checked as the words are read in, when the page is built: a word has one to ten ASCII characters, and no spaces.
 

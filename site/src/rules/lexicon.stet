@@ -1,7 +1,8 @@
 // Every word that the prompter can show.
 //
-// The words are chosen so that an ear for English agrees with the grammar. Nouns are singular,
-// verbs take an object, and no noun or adjective begins with a vowel, so that "A" suits them all.
+// The words are chosen so that an ear for English mostly agrees with the grammar, though each has
+// just one part of speech. Nouns are singular, verbs take an object, and no noun or adjective
+// begins with a vowel, so that "A" suits them all.
 import ./grammar { Part }
 
 pub const longest_word = 10

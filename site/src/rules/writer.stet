@@ -26,7 +26,8 @@ const extras: List<Part> = [
   :verb,
 ]
 
-// Words are dealt from `bag`, so none comes twice until the rest of its kind have had a turn.
+// Words are dealt from `bag`, so none comes twice until the rest of its kind have been dealt. An
+// extra that its line has no room for misses that turn.
 pub type Writer { rng: Rng, bag: List<Word> = [] }
 
 pub fn Writer.new(seed: Int) -> Writer { Writer { rng: random.new(seed) } }

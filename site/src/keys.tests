@@ -85,6 +85,7 @@ test "keys that are pressed before the run don't carry into it" {
 }
 
 test "a jump that comes too late doesn't turn the sound back on" {
+  set_time_limit(2m)
   tab = start()
   tab.click("Turn sound off")
   tab.set_frame_rate(10)

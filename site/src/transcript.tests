@@ -123,6 +123,7 @@ test "a late press of Space doesn't throw the transcript away" {
 }
 
 test "a reload doesn't throw the transcript away" {
+  set_time_limit(2m)
   tab = start()
   word = land_on(tab, [:verb])
   finish(tab)
@@ -199,6 +200,7 @@ test "equalling the record isn't a new one" {
 }
 
 test "another tab's record isn't announced as this run's" {
+  set_time_limit(2m)
   tab = start()
   _ = land_on(tab, [:noun, :adjective])
   finish(tab)

@@ -1,9 +1,10 @@
-import test_tabs { css, open_tab, wait }
+import test_tabs { BrowserTab, css, open_tab, wait }
 import ./helpers
 
 with test_tabs
 
 const address = "/?bulletin=pig-weds-sues-nasa-again-my"
+const damaged = "That link’s bulletin is damaged, so she can’t read it."
 
 test "a friend's link shows their bulletin, and she reads it from the top" {
   tab = open_tab(address)
@@ -57,6 +58,27 @@ test "the link that's copied leads to the same transcript" {
 
 test "a damaged link says so, and the game can still be played" {
   tab = open_tab("/?bulletin=pig-weds-nas")
-  expect tab.is_visible("That link’s bulletin is damaged, so she can’t read it.")
+  expect tab.is_visible(damaged)
   expect tab.is_visible("Go live")
+}
+
+// The part of the copied link that follows the site's name.
+fn copy_link(tab: BrowserTab) -> Text {
+  tab.click("Copy link")
+  link = tab.copied() else panic("nothing was copied")
+  link[link.find_last('/') else panic("that isn't a link")..]
+}
+
+test "a copied link that's cut short shows no bulletin, and says that it's damaged" {
+  set_time_limit(2m)
+  link = copy_link(open_tab("/?bulletin=pig-weds-nasa-again"))
+  friend = open_tab(link, browser: "friend")
+  expect friend.texts(css(".stories p, .tally"))
+    == ["4 words · 1 story · 0 stumbles", "PIG WEDS NASA AGAIN."]
+
+  for size in reverse 1..link.size {
+    friend.visit(link[..size])
+    expect friend.texts(css(".stories p")) == [] and friend.is_visible("Go live")
+    if size > "/?bulletin=".size { expect friend.is_visible(damaged) }
+  }
 }

@@ -73,12 +73,35 @@ test "a copied link that's cut short shows no bulletin, and says that it's damag
   set_time_limit(2m)
   link = copy_link(open_tab("/?bulletin=pig-weds-nasa-again"))
   friend = open_tab(link, browser: "friend")
-  expect friend.texts(css(".stories p, .tally"))
+  expect friend.texts(css(".tally, .stories p"))
     == ["4 words · 1 story · 0 stumbles", "PIG WEDS NASA AGAIN."]
 
   for size in reverse 1..link.size {
     friend.visit(link[..size])
     expect friend.texts(css(".stories p")) == [] and friend.is_visible("Go live")
     if size > "/?bulletin=".size { expect friend.is_visible(damaged) }
+  }
+}
+
+test "the address that a run ends at gives its whole bulletin, or none" {
+  set_time_limit(2m)
+  tab = helpers.start()
+  first = helpers.tell_story(tab)
+  second = [helpers.land_on(tab, [:verb])] + helpers.tell_story(tab)
+  helpers.finish(tab)
+  sheet = [
+    "{first.size + second.size} words · 2 stories · 1 stumble",
+    first.join(" "),
+    second.join(" "),
+  ]
+  expect tab.texts(css(".tally, .stories p")) == sheet
+  tab.reload()
+  expect tab.texts(css(".tally, .stories p")) == sheet
+
+  // It's cut inside its last word, and then just before that word.
+  whole = tab.address()
+  for size in [whole.size - 1, whole.find_last('-') else panic("it has just one word")] {
+    tab.visit(whole[..size])
+    expect tab.count(css(".stories")) == 0 and tab.is_visible("Go live") and tab.is_visible(damaged)
   }
 }

@@ -17,3 +17,9 @@ pub fn decode(text: Str) -> Bulletin? {
   for piece in text.split('-') { _ = spoken.say(try words_by_slug.get(piece)) }
   spoken
 }
+
+// However a link is cut short, what's left can't be taken for a bulletin.
+pub proof fn refuses_every_cut(spoken: Bulletin, left: Str) {
+  spec whole = encode(spoken)
+  claim if left.size < whole.size and left.bytes.is_prefix_of(whole.bytes) { decode(left) is none }
+}

@@ -32,6 +32,7 @@ It's a web page of HTML and SVG, written in Stet. Stet's pages are experimental,
 - A word that fits wins from 100 viewers, for ten letters, to 1,000, for one. That's multiplied by your streak, which each finished story raises, up to ×5. A stumble or a missed line ends the streak.
 - The scroll's speed never drops, but it waits for a breath after each story. Only the top edge ends a run, since a cursor that gets low pulls the script up after it.
 - When a run ends, its bulletin goes into the address, so a reload opens it as a link would. Going live again discards it, and a run that's under way isn't kept.
+- A link, whether it's copied or in the address, gives its whole bulletin or none. It says how long it is, as in `?bulletin=19-pig-weds-nasa-again`, so one that's cut short shows the title card and a notice that it's damaged. Older links, which have no number, still open, but a cut in one of those can go unnoticed.
 - The browser keeps your largest audience, and whether the sound is on. Her voice is the browser's own, and where there's none, her words are still shown.
 
 ## The rules that it keeps
@@ -41,6 +42,10 @@ The proofs are about the rules in site/src/rules, and stop where the page begins
 **The transcript is exactly the words landed on, in order.**
 - Proved: a run starts with no words, each landing adds that platform's word, and nothing else adds, removes or moves one. Each word came from a line that the cursor has reached, and no line gives two. The text to copy is just those words, in order, with one space or line break between each and the next.
 - Only tested: that the line breaks come after the stories, and that the page shows, speaks, copies and links those words, lets them be copied by hand, and keeps them through a reload. The longest run that's tested on the page has fifty words.
+
+**A link shows exactly the words that were landed on, in order, or no bulletin at all.**
+- Proved: however much is cut off the end of a bulletin in a new link, what's left is refused.
+- Only tested: that a whole link gives back its words and stumbles, that it ends in a letter or a digit, that the page shows the notice for one that's refused, and that an older link still opens with each word that it could have.
 
 **Every new line offers at least one word that can continue the sentence.** A line is on screen long before anyone knows what you'll land on above it, so each has a word for every stage that a sentence can be at.
 - Proved: every line has such words, is written before it comes on screen, and never changes. So after any landings, stumbles and misses, the next line has a word that the grammar's table accepts, and one that it refuses. Its words lie within the screen's width, and too far apart for the cursor to overlap two.

@@ -1,8 +1,12 @@
 import ./grammar { Part }
 import ./helpers { bulletin_of }
 
-expect encode(bulletin_of("SADLY, PIG WEDS NASA AGAIN.")) == "sadly-pig-weds-nasa-again"
+expect encode(bulletin_of("SADLY, PIG WEDS NASA AGAIN.")) == "25-sadly-pig-weds-nasa-again"
 expect decode(each("", "pig-", "pig-weds-you", "<b>pig</b>")) is none
+expect decode(each("0-", "3-you", "2-pig", "4-pig", "3pig", "99999999999999999999-pig")) is none
+
+// This has lost a word from its middle.
+expect decode("25-sadly-pig-nasa-again") is none
 
 // No two words differ only by their punctuation.
 expect words_by_slug.size == lexicon.words.size

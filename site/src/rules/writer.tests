@@ -36,3 +36,14 @@ test "every word in the lexicon gets a turn" {
   seen = Set.of(words_of(write(1, 3000)).map(word => word.text))
   expect lexicon.words.filter(word => not seen.has(word.text)) == []
 }
+
+fn thousand_scripts() -> List<Line> {
+  List.filled_by(1000, seed => write(seed, 60)).flat_map(lines => lines)
+}
+
+test "no line of a thousand scripts has one of the six adjectives that read as nouns" {
+  set_time_limit(2m)
+  dealt = Set.of(words_of(thousand_scripts()).map(word => word.text))
+  expect "GIANT ROGUE ROYAL SENIOR RUNAWAY BELOVED".words().list().filter(text => dealt.has(text))
+    == []
+}

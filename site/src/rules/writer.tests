@@ -42,8 +42,25 @@ fn thousand_scripts() -> List<Line> {
 }
 
 test "no line of a thousand scripts has one of the six adjectives that read as nouns" {
-  set_time_limit(2m)
   dealt = Set.of(words_of(thousand_scripts()).map(word => word.text))
-  expect "GIANT ROGUE ROYAL SENIOR RUNAWAY BELOVED".words().list().filter(text => dealt.has(text))
-    == []
+  for text in "GIANT ROGUE ROYAL SENIOR RUNAWAY BELOVED".words() { expect not dealt.has(text) }
+}
+
+// No program can tell how a word reads. So before you add one here, put it in front of WEDS DUCK
+// AGAIN. If that's a good headline, the word is a noun too, and she'd stumble on good English.
+const vetted_adjectives = """
+  BAFFLED BALD BOGUS CURSED DAMP DISGRACED FERAL FLAMMABLE FORMER FURIOUS GLAMOROUS HANDSOME HAUNTED
+  KNITTED LONELY LUKEWARM NERVOUS NUCLEAR PICKLED POSH RETIRED SAD SHY SMUG SOGGY SPARE STICKY
+  SUSPICIOUS TINY TIPSY WET WOBBLY
+  """
+
+test "the adjectives that are dealt are just those that someone has vetted" {
+  var dealt = Set<Text>()
+  for word in words_of(thousand_scripts()) {
+    if word.part == :adjective { dealt.add(word.text) }
+  }
+
+  vetted = vetted_adjectives.words().list()
+  for text in dealt { expect vetted.has(text) }
+  for text in vetted { expect dealt.has(text) }
 }

@@ -25,7 +25,8 @@ It's a web page of HTML and SVG, written in Stet. Stet's pages are experimental,
 | Turn the sound on or off | M |
 | Read the help | ? |
 
-- The grammar is that of headlines: who, does what, to whom, and a word such as AGAIN. that ends the sentence. It's written out at the top of [grammar.stet](site/src/rules/grammar.stet). It's narrower than English, so a noun can't follow a noun, and each word has one part of speech: GIANT is always an adjective.
+- The grammar is that of headlines: who, does what, to whom, and a word such as AGAIN. that ends the sentence. It's written out at the top of [grammar.stet](site/src/rules/grammar.stet). It's narrower than English, so a noun can't follow a noun, and each word has one part of speech.
+- GIANT, ROGUE, ROYAL, SENIOR, RUNAWAY and BELOVED read as nouns too, so the prompter never offers them. A link may still have them, and there they're adjectives.
 - The words that fit are green until you've finished your first story.
 - A stumble goes into the transcript, and the sentence carries on from before it. Her "er" isn't a word that was landed on, so it's left out.
 - Each line gives one word at most. Fall through a gap, and it gives none.
@@ -49,7 +50,7 @@ The proofs are about the rules in site/src/rules, and stop where the page begins
 
 **Every new line offers at least one word that can continue the sentence.** A line is on screen long before anyone knows what you'll land on above it, so each has a word for every stage that a sentence can be at.
 - Proved: every line has such words, is written before it comes on screen, and never changes. So after any landings, stumbles and misses, the next line has a word that the grammar's table accepts, and one that it refuses. Its words lie within the screen's width, and too far apart for the cursor to overlap two.
-- Only tested: that the grammar's table agrees with its written rules (for up to eight words), that each word is dealt with its own part of speech, that the page draws each line and crops none, and that either end of a line is within reach, after a landing or a miss.
+- Only tested: that the grammar's table agrees with its written rules (for up to eight words), that each word is dealt with its own part of speech, that only adjectives from a list vetted by hand are dealt, that the page draws each line and crops none, and that either end of a line is within reach, after a landing or a miss.
 
 **A word's platform is exactly as wide as it looks.** The cursor overlaps a word if some point across the screen is within both its own width and that word's cells. Edges that only meet don't count.
 - Proved: a platform is one cell wide for each character. The cursor moves across only as it's steered. When it reaches a line, it lands on a word if, and only if, it overlaps that word. It then stands on top of it, and unless it jumps, it stays for just as long as it overlaps it.
@@ -66,6 +67,6 @@ One rule is checked as the words are read in, when the page is built: a word has
 
 ## The code
 
-site/src/rules has the rules, with no vars or views: begin at game.stet. In site/src, show.stet has the page's state and its frame loop, prompter.stet draws the game, and studio.stet draws the broadcast. To add words, edit rules/lexicon.stet.
+site/src/rules has the rules, with no vars or views: begin at game.stet. In site/src, show.stet has the page's state and its frame loop, prompter.stet draws the game, and studio.stet draws the broadcast. To add words, edit rules/lexicon.stet. A word that's taken out goes in `withdrawn` there, so that links to it still open.
 
 The page uses Stet's look, icons, dialog, toasts, tooltips and shortcuts. Two things do without a part that might have fitted. The steering keys don't go through shortcuts, which doesn't report when a key is let go. The cards and the transcript aren't dialogs, which would shut off the studio and the toolbar while she reads a bulletin back.

@@ -105,3 +105,18 @@ test "the address that a run ends at gives its whole bulletin, or none" {
     expect tab.count(css(".stories")) == 0 and tab.is_visible("Go live") and tab.is_visible(damaged)
   }
 }
+
+test "a link with a word that's no longer dealt opens, plays back and is copied on" {
+  set_time_limit(2m)
+  (slugs, tally, story) = each(
+    ("giant-duck-sues-nasa-again", "5 words · 1 story · 0 stumbles", "GIANT DUCK SUES NASA AGAIN."),
+    ("royal-weds-duck-again", "4 words · 0 stories · 2 stumbles", "ROYAL WEDS DUCK AGAIN."),
+  )
+  tab = open_tab("/?bulletin={slugs}")
+  expect tab.texts(css(".tally, .stories p")) == [tally, story]
+  tab.click("Play it back")
+  expect test_tabs.becomes_true(2s, () => tab.texts(css(".bubble text")) == [story.cut(' ').0])
+
+  friend = open_tab(copy_link(tab), browser: "friend")
+  expect friend.texts(css(".tally, .stories p")) == [tally, story]
+}

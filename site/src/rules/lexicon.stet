@@ -2,7 +2,7 @@
 //
 // The words are chosen so that an ear for English mostly agrees with the grammar, though each has
 // just one part of speech. Nouns are singular, verbs take an object, and no noun or adjective
-// begins with a vowel, so that "A" suits them all.
+// begins with a vowel, so that "A" suits them all. No adjective should read as a noun.
 import ./grammar { Part }
 
 pub const longest_word = 10
@@ -20,9 +20,9 @@ const openers = "MEANWHILE, BREAKING: FINALLY, ELSEWHERE, SADLY, NEWSFLASH: ODDL
 const determiners = "A THE MY OUR YOUR EVERY NO ANOTHER"
 
 const adjectives = """
-  FURIOUS TINY DAMP HAUNTED SMUG ROYAL FORMER ROGUE GIANT SOGGY BALD SHY SAD POSH WET TIPSY NERVOUS
-  LUKEWARM RUNAWAY STICKY HANDSOME BAFFLED DISGRACED FERAL KNITTED SUSPICIOUS FLAMMABLE BELOVED
-  SPARE WOBBLY PICKLED LONELY SENIOR NUCLEAR CURSED BOGUS GLAMOROUS RETIRED
+  FURIOUS TINY DAMP HAUNTED SMUG DODGY FORMER GASSY LUMPY SOGGY BALD SHY SAD POSH WET TIPSY NERVOUS
+  LUKEWARM PECKISH STICKY HANDSOME BAFFLED DISGRACED FERAL KNITTED SUSPICIOUS FLAMMABLE POMPOUS
+  SPARE WOBBLY PICKLED LONELY SMARMY NUCLEAR CURSED BOGUS GLAMOROUS RETIRED
   """
 
 const nouns = """
@@ -80,5 +80,15 @@ fn read_entries() -> List<Word> {
 
   found
 }
+
+// These read as nouns too, so they're never dealt. Links that people have sent still have them.
+pub const withdrawn: List<Word> = [
+  Word { text: "GIANT", part: :adjective },
+  Word { text: "ROGUE", part: :adjective },
+  Word { text: "ROYAL", part: :adjective },
+  Word { text: "SENIOR", part: :adjective },
+  Word { text: "RUNAWAY", part: :adjective },
+  Word { text: "BELOVED", part: :adjective },
+]
 
 pub fn look_up(text: Str) -> Word? { words.first_where(word => word.text == text) }

@@ -4,7 +4,8 @@
 import ./bulletin { Bulletin }
 import ./lexicon { Word }
 
-const words_by_slug = Map.of(lexicon.words, word => (slug(word), word))
+const known_words = lexicon.words + lexicon.withdrawn
+const words_by_slug = Map.of(known_words, word => (slug(word), word))
 
 fn slug(word: Word) -> Text {
   word.text.bytes.filter(byte => byte is 'A'..='Z').utf8_lossy().lower_ascii()

@@ -49,9 +49,9 @@ test "no line of a thousand scripts has one of the six adjectives that read as n
 // No program can tell how a word reads. So before you add one here, put it in front of WEDS DUCK
 // AGAIN. If that's a good headline, the word is a noun too, and she'd stumble on good English.
 const vetted_adjectives = """
-  BAFFLED BALD BOGUS CURSED DAMP DISGRACED FERAL FLAMMABLE FORMER FURIOUS GLAMOROUS HANDSOME HAUNTED
-  KNITTED LONELY LUKEWARM NERVOUS NUCLEAR PICKLED POSH RETIRED SAD SHY SMUG SOGGY SPARE STICKY
-  SUSPICIOUS TINY TIPSY WET WOBBLY
+  BAFFLED BALD BOGUS CURSED DAMP DISGRACED DODGY FERAL FLAMMABLE FORMER FURIOUS GASSY GLAMOROUS
+  HANDSOME HAUNTED KNITTED LONELY LUKEWARM LUMPY NERVOUS NUCLEAR PECKISH PICKLED POMPOUS POSH
+  RETIRED SAD SHY SMARMY SMUG SOGGY SPARE STICKY SUSPICIOUS TINY TIPSY WET WOBBLY
   """
 
 test "the adjectives that are dealt are just those that someone has vetted" {

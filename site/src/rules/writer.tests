@@ -64,3 +64,10 @@ test "the adjectives that are dealt are just those that someone has vetted" {
   for text in dealt { expect vetted.has(text) }
   for text in vetted { expect dealt.has(text) }
 }
+
+test "no line of a thousand scripts has a word twice" {
+  for written in thousand_scripts() {
+    texts = written.platforms.map(platform => platform.word.text)
+    expect Set.of(texts).size == texts.size
+  }
+}

@@ -30,9 +30,11 @@ pub fn Platform.span(self) -> Span {
 pub type Line { pub readonly platforms: List<Platform> }
   claim suit_every_stage(@platforms)
   claim are_spaced(@platforms, columns)
+  claim repeat_no_word(@platforms)
 
 pub fn Line.new(take platforms: List<Platform>) -> Line {
   proved require suit_every_stage(platforms) and are_spaced(platforms, columns)
+  proved require repeat_no_word(platforms)
 
   Line { platforms }
 }
@@ -43,6 +45,11 @@ pub spec fn suit_every_stage(platforms: [Platform]) -> Bool {
   every stage: Stage {
     any platform in platforms { can_continue(stage, platform.word.part) }
   }
+}
+
+// No two platforms read the same.
+pub spec fn repeat_no_word(platforms: [Platform]) -> Bool {
+  platforms.all_distinct(platform => platform.word.text)
 }
 
 // The platforms all lie between the left edge and `last_column`, and have gaps between them.

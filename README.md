@@ -48,8 +48,8 @@ The proofs are about the rules in site/src/rules, and stop where the page begins
 - Proved: however much is cut off the end of a bulletin in a new link, what's left is refused.
 - Only tested: that a whole link gives back its words and stumbles, that it ends in a letter or a digit, that the page shows the notice for one that's refused, and that an older link still opens with each word that it could have.
 
-**Every new line offers at least one word that can continue the sentence.** A line is on screen long before anyone knows what you'll land on above it, so each has a word for every stage that a sentence can be at.
-- Proved: every line has such words, is written before it comes on screen, and never changes. So after any landings, stumbles and misses, the next line has a word that the grammar's table accepts, and one that it refuses. Its words lie within the screen's width, and too far apart for the cursor to overlap two.
+**Every new line offers at least one word that can continue the sentence, and no word twice.** A line is on screen long before anyone knows what you'll land on above it, so each has a word for every stage that a sentence can be at. It needn't have one that lets the sentence finish.
+- Proved: every line has such words, has no word twice, is written before it comes on screen, and never changes. So after any landings, stumbles and misses, the next line has a word that the grammar's table accepts, and one that it refuses. Its words lie within the screen's width, and too far apart for the cursor to overlap two.
 - Only tested: that the grammar's table agrees with its written rules (for up to eight words), that each word is dealt with its own part of speech, that only adjectives from a list vetted by hand are dealt, that the page draws each line and crops none, and that either end of a line is within reach, after a landing or a miss.
 
 **A word's platform is exactly as wide as it looks.** The cursor overlaps a word if some point across the screen is within both its own width and that word's cells. Edges that only meet don't count.

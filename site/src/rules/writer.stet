@@ -33,9 +33,12 @@ pub type Writer { rng: Rng, bag: List<Word> = [] }
 pub fn Writer.new(seed: Int) -> Writer { Writer { rng: random.new(seed) } }
 
 pub fn Writer.next_line(edit self) -> Line {
-  var words: List<Word> = [@deal(for_things), @deal(for_actions), @deal(for_joints)]
+  var words = List<Word>()
+  words.push(@deal(for_things, words))
+  words.push(@deal(for_actions, words))
+  words.push(@deal(for_joints, words))
   while words.size < most_words {
-    extra = @deal(extras)
+    extra = @deal(extras, words)
     if words.sum(room_for) + extra.text.size > columns { break }
     words.push(extra)
   }
@@ -44,17 +47,24 @@ pub fn Writer.next_line(edit self) -> Line {
   Line(spread(words, edit @rng))
 }
 
-fn Writer.deal(edit self, parts: [Part]) -> Word {
+// A bag that's refilled partway through a line has that line's words in it again. They stay there
+// for a later line.
+fn Writer.deal(edit self, parts: [Part], on_line: [Word]) -> Word {
   claim parts.has(result.part)
+  claim every other in on_line { other.text != result.text }
 
   part = parts[@rng.below(parts.size)]
-  if not @bag.any(word => word.part == part) {
+  if @find_next(part, on_line) is none {
     var refill = lexicon.words.filter(word => word.part == part)
     @rng.shuffle(edit refill)
     @bag.append(refill)
   }
 
-  @bag.remove(@bag.find_where(word => word.part == part) else panic("a part has no words"))
+  @bag.remove(@find_next(part, on_line) else panic("a part has too few words"))
+}
+
+fn Writer.find_next(self, part: Part, on_line: [Word]) -> Int? {
+  @bag.find_where(word => word.part == part and on_line.all(other => other.text != word.text))
 }
 
 // The columns that a word takes, with the gap after it.

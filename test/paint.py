@@ -3,26 +3,13 @@
 
 A page test can measure a slab's box, but can't see that it's faint or has a glow.
 """
-import time
+import held_run
 from chromium import Browser
-
-# The game's time passes only while `isRolling`, so that two screenshots can be compared.
-HELD_CLOCK = """{
-  const request = requestAnimationFrame;
-  let now = 0;
-  window.isRolling = false;
-  window.requestAnimationFrame = then => request(() => then(now += isRolling ? 16 : 0));
-}"""
 
 # Gives how much the colour of each pixel in some rows differs between two pictures.
 DIFFERENCES = """async (pictures, rows) => {
-  const [first, second] = await Promise.all(pictures.map(async picture => {
-    const bytes = Uint8Array.from(atob(picture), letter => letter.charCodeAt(0));
-    const bitmap = await createImageBitmap(new Blob([bytes]));
-    const pen = new OffscreenCanvas(bitmap.width, bitmap.height).getContext("2d");
-    pen.drawImage(bitmap, 0, 0);
-    return rows.map(y => pen.getImageData(0, y, bitmap.width, 1).data);
-  }));
+  const [first, second] = (await pictures)
+    .map(pen => rows.map(y => pen.getImageData(0, y, pen.canvas.width, 1).data));
   return first.map((row, i) => Array.from({ length: row.length / 4 }, (_, x) =>
     Math.max(...[0, 1, 2].map(c => Math.abs(row[4 * x + c] - second[i][4 * x + c])))));
 }"""
@@ -40,11 +27,7 @@ def check_slabs(browser):
     tops = sorted({slab["top"] for slab in slabs})
     assert targets and len(tops) >= 3
 
-    pictures = []
-    for visibility in ["hidden", ""]:
-        browser.run(f"""document.querySelectorAll(".line, .read")
-            .forEach(line => line.style.visibility = "{visibility}")""")
-        pictures.append(browser.call("Page.captureScreenshot")["data"])
+    pictures = held_run.without_and_with(browser, ".line, .read")
 
     # One row runs above the letters, and one through them. An edge may fall within a pixel.
     for depth in [2, 16]:
@@ -60,17 +43,9 @@ def check_slabs(browser):
 
 
 with Browser() as browser:
-    browser.open(first=HELD_CLOCK)
-    browser.click("button.primary")
-    time.sleep(0.5)
+    held_run.go_live(browser)
     check_slabs(browser)
-
-    # It lands on a word that doesn't fit, and then on one that does.
-    for count, word in [(1, ".next .word:not(.suggested)"), (2, ".next .suggested")]:
-        browser.click(word)
-        browser.wait_until("document.querySelector('.aim')")
-        browser.run("isRolling = true")
-        browser.wait_until(f"document.querySelectorAll('.read').length == {count}")
-        browser.run("isRolling = false")
-        time.sleep(0.2)
+    for count, word in [(1, held_run.WRONG_WORD), (2, held_run.RIGHT_WORD)]:
+        held_run.aim_at(browser, word)
+        held_run.roll_until_landed(browser, count)
         check_slabs(browser)

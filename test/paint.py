@@ -44,6 +44,9 @@ def check_slabs(browser):
 
 with Browser() as browser:
     held_run.go_live(browser)
+
+    # The studio doesn't keep the game's time, so it may be redrawn between two screenshots.
+    browser.run("document.querySelector('.studio').style.opacity = 0")
     check_slabs(browser)
     for count, word in [(1, held_run.WRONG_WORD), (2, held_run.RIGHT_WORD)]:
         held_run.aim_at(browser, word)

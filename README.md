@@ -55,7 +55,9 @@ The proofs are about the rules in site/src/rules, and stop where the page begins
 **A word's platform is exactly as wide as it looks.** The cursor overlaps a word if some point across the screen is within both its own width and that word's cells. Edges that only meet don't count.
 - Proved: a platform is one cell wide for each character. The cursor moves across only as it's steered. When it reaches a line, it lands on a word if, and only if, it overlaps that word. It then stands on top of it, and unless it jumps, it stays for just as long as it overlaps it.
 - Only tested, in Chromium: that each slab and its letters are drawn at that place and width, before and after a landing, and that the cursor is drawn where it is and as wide as it lands. The tests also feel for the edges of the paint, so they'd notice an outline, a round corner or a clip. A script reads a screenshot's pixels at one window size, and would notice a slab that's faint or has a glow.
-- Not checked: the colours of the letters and the cursor.
+
+**The words and the cursor can be seen.**
+- Only tested, by a script that reads screenshots at one window size, through a run's first three landings: each letter on the screen, and the cursor, has a contrast of at least 3 to 1 with what's behind it. That covers the next line, its green slabs, later lines and the words that have been landed on. It doesn't follow them up into the top edge's glow.
 
 **The scroll.**
 - Proved: she stumbles on just the words that the grammar's table refuses after those that she has said, each stumble speeds the scroll up, and its speed never drops. A breath follows each finished story, and no other word. The script rises except during a breath, when only a low cursor can move it. Only the top edge ends a run, and the cursor never drops below the screen.

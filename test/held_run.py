@@ -40,7 +40,9 @@ def roll_until(browser, condition):
 
 
 def roll_until_landed(browser, count):
-    roll_until(browser, f"document.querySelectorAll('.read').length == {count}")
+    """The aim's mark may outlast the landing by a frame, so this waits for that to go too."""
+    has_landed = f"document.querySelectorAll('.read').length == {count}"
+    roll_until(browser, f"{has_landed} && !document.querySelector('.aim')")
 
 
 def without_and_with(browser, selector):

@@ -25,6 +25,8 @@ It's a web page of HTML and SVG, written in Stet. Stet's pages are experimental,
 | Turn the sound on or off | M |
 | Read the help | ? |
 
+A, S and D go by their position on the keyboard, and P and M by their letter.
+
 - The grammar is that of headlines: who, does what, to whom, and a word such as AGAIN. that ends the sentence. It's written out at the top of [grammar.stet](site/src/rules/grammar.stet). It's narrower than English, so a noun can't follow a noun, and each word has one part of speech.
 - GIANT, ROGUE, ROYAL, SENIOR, RUNAWAY and BELOVED read as nouns too, so the prompter never offers them. A link may still have them, and there they're adjectives.
 - The words that fit are green until you've finished your first story.

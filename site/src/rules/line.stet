@@ -49,7 +49,9 @@ pub spec fn suit_every_stage(platforms: [Platform]) -> Bool {
 
 // No two platforms read the same.
 pub spec fn repeat_no_word(platforms: [Platform]) -> Bool {
-  platforms.all_distinct(platform => platform.word.text)
+  every i, platform in platforms {
+    every later in i + 1..platforms.size { platform.word.text != platforms[later].word.text }
+  }
 }
 
 // The platforms all lie between the left edge and `last_column`, and have gaps between them.

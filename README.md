@@ -5,7 +5,7 @@ The teleprompter has run away, and you're its cursor. Jump down the rising words
     CACTUS BANS WIZARD BUT SNAIL SUES SOCK OVERNIGHT.
     PIE IGNORES VOLCANO DAILY.
 
-Copy it as text, have her read it back, or copy a link at which she'll read it to a friend. If the browser refuses to copy, you're given the text or the link, ready selected.
+Copy it as text, have her read it back, or copy a link at which she'll read it to a friend, who can then try to beat it on the same script. If the browser refuses to copy, you're given the text or the link, ready selected.
 
 It's a web page of HTML and SVG, written in Stet. Stet's pages are experimental, and this one has been tried only in Chromium.
 
@@ -35,8 +35,20 @@ A, S and D go by their position on the keyboard, and P and M by their letter.
 - A word that fits wins from 100 viewers, for ten letters, to 1,000, for one. That's multiplied by your streak, which each finished story raises, up to ×5. A stumble or a missed line ends the streak.
 - The scroll's speed never drops, but it waits for a breath after each story. Only the top edge ends a run, since a cursor that gets low pulls the script up after it.
 - When a run ends, its bulletin goes into the address, so a reload opens it as a link would. Going live again discards it, and a run that's under way isn't kept.
-- A link, whether it's copied or in the address, gives its whole bulletin or none. It says how long it is, as in `?bulletin=19-pig-weds-nasa-again`, so one that's cut short shows the title card and a notice that it's damaged. Older links, which have no number, still open, but a cut in one of those can go unnoticed.
+- A link, whether it's copied or in the address, gives its whole bulletin or none. It begins with how long it is, so one that's cut short shows the title card and a notice that it's damaged.
+- Older links, such as `?bulletin=19-pig-weds-nasa-again` and `?bulletin=pig-weds-nasa-again`, have only words. They open and copy on with no challenge, and "–" for each gauge. A cut in one that has no number can go unnoticed.
 - The browser keeps your largest audience, and whether the sound is on. Her voice is the browser's own, and where there's none, her words are still shown.
+
+## Challenges
+
+A finished run's link is a challenge. It shows that run's bulletin and audience, and a button such as "Beat 4,800 viewers", which starts a run on the same script. It has no figure for the streak or the speed.
+
+- A link names its script, its words and the lines that were missed, and the audience is worked out from those. One whose words aren't on their lines is damaged. Nothing shows that a link was played, so someone could make up a run that they never played.
+- The rival's word on each line has a blue diamond above it, or a cross if it was a stumble, and a label by their last word says that they got no further. Once you've passed a line, their word stays there in blue, with no slab.
+- The audience to beat and your lead are shown until the result is. Your lead is your viewers, less those that the rival had won on the lines that you've reached, whether you landed on them or missed them.
+- The result compares the final audiences. The rival's bulletin is below yours, and the tally and the buttons that play back and copy are of your run alone. So your link challenges them back.
+- "Try again" plays the same script against the same rival. "Go live again" and "Make your own" deal a fresh script, with no rival.
+- During a challenge the address has the rival's link, which changes to yours if your run ends with a word. A challenge can set your record, but a rival's audience never does.
 
 ## The rules that it keeps
 

@@ -3,6 +3,8 @@
 // The words are chosen so that an ear for English mostly agrees with the grammar, though each has
 // just one part of speech. Nouns are singular, verbs take an object, and no noun or adjective
 // begins with a vowel, so that "A" suits them all. No adjective should read as a noun.
+//
+// Any change to these lists, even to their order, changes the scripts that links name.
 import ./grammar { Part }
 
 pub const longest_word = 10

@@ -1,4 +1,6 @@
-// Writes the prompter's lines, at random.
+// Writes the prompter's lines, at random. A link names its script by the seed, so a seed has to
+// give the same lines for good. Stet promises that of `below` and `shuffle`, so only those are
+// used.
 import random { Rng }
 import ./grammar { Part, Stage, can_continue }
 import ./lexicon { Word }
@@ -83,7 +85,7 @@ fn spread(words: [Word], edit rng: Rng) -> List<Platform> {
     invariant column + spare + words[i..].sum(room_for) == columns + least_gap
 
     gaps_left = words.size - i + 1
-    indent = rng.between(0, min(spare, 2 * spare / gaps_left))
+    indent = rng.below(min(spare, 2 * spare / gaps_left) + 1)
     platforms.push(Platform { word, column: column + indent })
     column += indent + room_for(word)
     spare -= indent

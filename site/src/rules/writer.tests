@@ -1,3 +1,6 @@
+import codec
+import sha256 { sha256 }
+
 fn write(seed: Int, count: Int) -> List<Line> {
   var writer = Writer(seed), lines = List<Line>()
   for _ in 0..count { lines.push(writer.next_line()) }
@@ -70,4 +73,17 @@ test "no line of a thousand scripts has a word twice" {
     texts = written.platforms.map(platform => platform.word.text)
     expect Set.of(texts).size == texts.size
   }
+}
+
+fn digest_of(lines: [Line]) -> Text {
+  platforms = lines.flat_map(written => written.platforms)
+  texts = platforms.map(each => "{each.column} {each.word.text} {each.word.part.name}")
+  codec.hex(sha256(texts.join("\n")))[..16]
+}
+
+// People have links that name these scripts by their seeds, so don't change the digests. To deal
+// other scripts, give their links a new form, and go on writing these ones for this form.
+test "each seed gives the script that it always has" {
+  expect digest_of(thousand_scripts()) == "6c8f1adf3c81b9a5"
+  expect digest_of(write(999_999_999, 20_000)) == "73e9269e675a55af"
 }

@@ -46,6 +46,7 @@ pub data Landing { key line_index: Int, platform: Platform, said: Said, viewers_
 
 // `next_index` is the first line that the cursor hasn't yet reached. Those above it are spent.
 pub type Game {
+  pub readonly seed: Int,
   writer: Writer,
   pub readonly lines: List<Line>,
   pub readonly cursor: Cursor,
@@ -97,7 +98,7 @@ pub fn Game.new(seed: Int) -> Game {
   var script = Writer(seed), lines = List<Line>()
   for _ in 0..lines_ahead { lines.push(script.next_line()) }
   start = Cursor { x: cue_mark.middle() * pixel, y: cue_mark_y * pixel, footing: cue_mark }
-  Game { writer: script, lines, cursor: start }
+  Game { seed, writer: script, lines, cursor: start }
 }
 
 // How far the cursor's feet are below the top of the screen, in pixels.

@@ -1,13 +1,4 @@
-// Jumps, steers for `x`, and plays until the cursor reaches the next line.
-fn jump_to(edit game: Game, x: Int) -> Landing? {
-  index = game.next_index
-  while game.next_index == index and not game.is_over() {
-    stride = (x * pixel - game.cursor.x).clamp(-cursor.run_speed, cursor.run_speed)
-    if game.step(Input { stride, jumps: true }) is some(landing) { return landing }
-  }
-
-  none
-}
+import ./helpers { jump_to }
 
 fn idle(edit game: Game, ms: Int) {
   for _ in 0..ms { _ = game.step(Input {}) }

@@ -1,4 +1,7 @@
 import ./bulletin { Bulletin }
+import ./cursor { Input, pixel }
+import ./game { Game, Landing }
+import ./grammar { can_continue }
 import ./lexicon { Word }
 
 pub fn word_for(text: Str) -> Word { lexicon.look_up(text) else panic("that isn't a word") }
@@ -7,4 +10,58 @@ pub fn bulletin_of(script: Str) -> Bulletin {
   var spoken = Bulletin()
   for text in script.words() { _ = spoken.say(word_for(text)) }
   spoken
+}
+
+// Jumps, steers for `x`, and plays until the cursor reaches the next line.
+pub fn jump_to(edit game: Game, x: Int) -> Landing? {
+  index = game.next_index
+  while game.next_index == index and not game.is_over() {
+    stride = (x * pixel - game.cursor.x).clamp(-cursor.run_speed, cursor.run_speed)
+    if game.step(Input { stride, jumps: true }) is some(landing) { return landing }
+  }
+
+  none
+}
+
+// The script that begins BIGFOOT OUTWITS CACTUS ZEUS INDOORS., which is a page test's first.
+pub const cactus_seed = 330_359_800
+
+// A run on it that wins 4,800 viewers. A "_" is a fall through a gap.
+pub const cactus_route = "CACTUS BANS WIZARD BUT SNAIL SUES SOCK OVERNIGHT. _ SCIENTIST"
+
+fn fall_through(edit run: Game) {
+  expect jump_to(edit run, run.lines[run.next_index].platforms[0].span().right + 16) is none
+}
+
+pub fn play_route(seed: Int, route: Str) -> Game {
+  var run = Game(seed)
+  for text in route.words() {
+    if run.lines[run.next_index].platforms.first_where(each => each.word.text == text) is some(found) {
+      expect jump_to(edit run, found.span().middle())?.said.word.text == text
+    } else {
+      expect text == "_"
+      fall_through(edit run)
+    }
+  }
+
+  run
+}
+
+// One move in sixteen is a miss and one is a stumble, so that there's time for a streak to build.
+pub fn play_moves(seed: Int, moves: [u8]) -> Game {
+  var run = Game(seed)
+  for move in moves {
+    if move % 16 == 1 {
+      fall_through(edit run)
+      continue
+    }
+
+    choices = run.lines[run.next_index].platforms.filter(platform => {
+      can_continue(run.bulletin.stage, platform.word.part) == (move % 16 != 2)
+    })
+    ending = choices.first_where(platform => platform.word.part == :ending)
+    _ = jump_to(edit run, (ending else choices[Int(move) % choices.size]).span().middle())
+  }
+
+  run
 }

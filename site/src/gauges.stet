@@ -1,5 +1,6 @@
 // The figures and the hint that go with a run.
 import ./rules/grammar { Stage }
+import ./rules/link { Link }
 import ./rules/scroll
 import ./show
 
@@ -17,17 +18,35 @@ live multiplier = show.run.ratings.multiplier
 live speed = F64(show.run.scroll.speed) / F64(scroll.first_speed)
 live stumbles = show.run.bulletin.stumbles()
 
-// A figure that has a key is drawn afresh when that changes, which plays its animation.
+const no_figure = "–"
+
 pub view Gauges() {
   <dl class="gauges">
-    <div><dt>"Viewers"</dt><dd>{@viewers.with_commas()}</dd></div>
-    <div>
-      <dt>"Streak"</dt><dd key={@multiplier} class.rising={@multiplier > 1}>"×{@multiplier}"</dd>
-    </div>
-    <div>
-      <dt>"Speed"</dt><dd key={@stumbles} class.jolted={@stumbles > 0}>{@speed.to_fixed(1)}</dd>
-    </div>
+    if show.received is some(received) { <LinkFigures received={received}/> } else { <RunFigures/> }
   </dl>
+}
+
+// A figure that has a key is drawn afresh when that changes, which plays its animation.
+view RunFigures() {
+  <div><dt>"Viewers"</dt><dd>{@viewers.with_commas()}</dd></div>
+  <div>
+    <dt>"Streak"</dt><dd key={@multiplier} class.rising={@multiplier > 1}>"×{@multiplier}"</dd>
+  </div>
+  <div>
+    <dt>"Speed"</dt><dd key={@stumbles} class.jolted={@stumbles > 0}>{@speed.to_fixed(1)}</dd>
+  </div>
+}
+
+view LinkFigures(received: Link) {
+  audience = if received is :challenge(recorded) {
+    recorded.viewers.with_commas()
+  } else {
+    no_figure
+  }
+
+  <div><dt>"Viewers"</dt><dd>{audience}</dd></div>
+  <div><dt>"Streak"</dt><dd>{no_figure}</dd></div>
+  <div><dt>"Speed"</dt><dd>{no_figure}</dd></div>
 }
 
 pub view Hint() {

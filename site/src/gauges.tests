@@ -1,10 +1,8 @@
-import test_tabs { BrowserTab, css }
-import ./helpers { jump_at, land_on, next_words, part_of, slab_edges, start, tell_story }
+import test_tabs { css }
+import ./helpers { figures, jump_at, land_on, next_words, part_of, slab_edges, start, tell_story }
 import ./rules/grammar { Part, can_continue }
 
 with test_tabs
-
-fn figures(tab: BrowserTab) -> List<Text> { tab.texts(css(".gauges dd")) }
 
 test "a stumble wins nobody, and raises the speed" {
   tab = start()

@@ -88,3 +88,44 @@ pub fn finish(tab: BrowserTab) {
   tab.set_frame_rate(10)
   expect test_tabs.becomes_true(30s, () => tab.is_visible("Tonight’s bulletin"))
 }
+
+// The part of the copied link that follows the site's name.
+pub fn copy_link(tab: BrowserTab) -> Text {
+  tab.click("Copy link")
+  link = tab.copied() else panic("nothing was copied")
+  link[link.find_last('/') else panic("that isn't a link")..]
+}
+
+pub fn figures(tab: BrowserTab) -> List<Text> { tab.texts(css(".gauges dd")) }
+
+// Clicks a word on the line that's this many below the next one, or its first gap for a "_".
+fn aim_at(tab: BrowserTab, text: Str, row: Int) {
+  line = ".line.next" + " + .line".repeat(row)
+  position = tab.texts(css("{line} .word text")).find(text)
+  expect position is not none or text == "_"
+  slab = "{line} .word:nth-child({(position else 0) + 1}) rect"
+  (left, width) = (number(tab, slab, "x"), number(tab, slab, "width"))
+  x = if position is none { left + width + 16.0 } else { left + width / 2.0 }
+  tab.point_at(css(".screen"), x, next_line_y(tab) + 84.0 * F64(row))
+  tab.pointer_down()
+  tab.pointer_up()
+}
+
+// Lands on each of these words in turn, and gives what `look` finds as each line is reached. A "_"
+// is a fall through a gap, which leaves no time to aim, so the line after it is marked beforehand.
+pub fn follow_and_read(tab: BrowserTab, route: Str, look: fn() -> Text) -> List<Text> {
+  moves = route.words().list()
+  var readings = List<Text>()
+  for i, text in moves {
+    before = offset(tab, ".line.next")
+    if i == 0 or moves[i - 1] != "_" { aim_at(tab, text, 0) }
+    if text == "_" and moves.get(i + 1) is some(after) { aim_at(tab, after, 1) }
+    expect test_tabs.becomes_true(3s, () => offset(tab, ".line.next") != before)
+    expect offset(tab, ".line.next").1 == before.1 + 84.0
+    readings.push(look())
+  }
+
+  readings
+}
+
+pub fn follow(tab: BrowserTab, route: Str) { _ = follow_and_read(tab, route, () => "") }

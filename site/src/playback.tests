@@ -1,5 +1,5 @@
-import test_tabs { BrowserTab, css, open_tab, wait }
-import ./helpers
+import test_tabs { css, open_tab, wait }
+import ./helpers { copy_link }
 
 with test_tabs
 
@@ -60,13 +60,6 @@ test "a damaged link says so, and the game can still be played" {
   tab = open_tab("/?bulletin=pig-weds-nas")
   expect tab.is_visible(damaged)
   expect tab.is_visible("Go live")
-}
-
-// The part of the copied link that follows the site's name.
-fn copy_link(tab: BrowserTab) -> Text {
-  tab.click("Copy link")
-  link = tab.copied() else panic("nothing was copied")
-  link[link.find_last('/') else panic("that isn't a link")..]
 }
 
 test "a copied link that's cut short shows no bulletin, and says that it's damaged" {

@@ -4,11 +4,11 @@ import storage
 import widgets/toasts
 import ./delivery
 import ./playback
-import ./rules/bulletin { Bulletin }
 import ./rules/controls { Controls, Key }
 import ./rules/cursor { pixel }
 import ./rules/game { Game }
-import ./rules/link
+import ./rules/link { Link }
+import ./rules/recording { Recording }
 
 pub type Phase = standing_by | on_air | paused | cut_off | off_air
 
@@ -26,11 +26,11 @@ pub live best_audience = @best.value
 var record_set: Int? = none
 pub live is_record = @record_set == @best_audience
 
-// The bulletin that was in the address as the page loaded: a friend's, or the player's own from
+// The link that was in the address as the page loaded: a friend's, or the player's own from
 // before a reload. It lasts until the player goes live.
-pub var received: Bulletin? = none
+pub var received: Link? = none
 
-pub live spoken = @received else @run.bulletin
+pub live spoken = @received?.bulletin() else @run.bulletin
 
 // As much of the bulletin as the studio is showing.
 pub live aired = playback.so_far else @spoken
@@ -43,6 +43,9 @@ task open_link {
     @phase = :off_air
   }
 }
+
+// What a link to the bulletin on the sheet carries.
+pub fn link_text() -> Text { link.encode(@received else :challenge(Recording.of(@run))) }
 
 fn new_run() -> Game { Game(Random.below(1_000_000_000)) }
 
@@ -119,7 +122,7 @@ fn cut_off() {
   delivery.play(:test_tone)
 
   // The address keeps the bulletin, so that a reload doesn't lose it.
-  if not @run.bulletin.said.is_empty() { router.replace("?bulletin={link.encode(@run.bulletin)}") }
+  if not @run.bulletin.said.is_empty() { router.replace("?bulletin={link_text()}") }
   @phase = :cut_off
 }
 

@@ -6,7 +6,6 @@ import ./by_hand { CopyByHand }
 import ./captions { Words }
 import ./copier { Copier }
 import ./rules/bulletin { Bulletin }
-import ./rules/link
 import ./show
 import ./playback
 
@@ -57,7 +56,7 @@ view Buttons(spoken: Bulletin) {
     <button disabled={is_silent} on.click={copy_text(spoken.transcript(), "Transcript copied")}>
       <Icon name={icons.clipboard}/>"Copy text"
     </button>
-    <button disabled={is_silent} on.click={copy_text(address_of(spoken), "Link copied")}>
+    <button disabled={is_silent} on.click={copy_text(address(), "Link copied")}>
       <Icon name={icons.link}/>"Copy link"
     </button>
     <button class="primary" on.click={show.go_live()}>
@@ -69,8 +68,8 @@ view Buttons(spoken: Bulletin) {
   }
 }
 
-fn address_of(spoken: Bulletin) -> Text {
-  "{window.location.origin}{window.location.pathname}?bulletin={link.encode(spoken)}"
+fn address() -> Text {
+  "{window.location.origin}{window.location.pathname}?bulletin={show.link_text()}"
 }
 
 view Record() {

@@ -28,6 +28,7 @@ pub const cactus_seed = 330_359_800
 
 // A run on it that wins 4,800 viewers. A "_" is a fall through a gap.
 pub const cactus_route = "CACTUS BANS WIZARD BUT SNAIL SUES SOCK OVERNIGHT. _ SCIENTIST"
+pub const cactus_link = "68-330359800-cactus-bans-wizard-but-snail-sues-sock-overnight1scientist"
 
 fn fall_through(edit run: Game) {
   expect jump_to(edit run, run.lines[run.next_index].platforms[0].span().right + 16) is none

@@ -1,8 +1,26 @@
-// A bulletin as part of an address, such as "19-pig-weds-nasa-again". The number is the size of
-// what follows its hyphen, and comes first so that it's still there if the link is cut short. The
-// words have no punctuation, since a chat app would leave a last full stop out of the link.
+// A run as part of an address, such as "25-330359800-cactus-bans1but". That's a size, the seed of
+// the script, and the words. A number before a word counts the lines that were missed on the way to
+// it, and takes the place of a hyphen between two words, to keep the link short. There's no
+// audience, since that's worked out. Older links have no seed, and the oldest have no size either.
+//
+// The size is that of what follows its hyphen, and comes first so that it's still there if the link
+// is cut short. The words have no punctuation, since a chat app would leave a last full stop out of
+// the link.
 import ./bulletin { Bulletin }
 import ./lexicon { Word }
+import ./recording { Pick, Recording, most_lines }
+
+pub type Link = words(Bulletin) | challenge(Recording)
+
+pub fn Link.bulletin(self) -> read Bulletin {
+  match self {
+    :words(spoken) => spoken
+    :challenge(recorded) => recorded.bulletin
+  }
+}
+
+const digits = ascii_set_where(byte => byte is '0'..='9')
+const letters = ascii_set_where(byte => byte is 'a'..='z')
 
 const known_words = lexicon.words + lexicon.withdrawn
 const words_by_slug = Map.of(known_words, word => (slug(word), word))
@@ -11,20 +29,39 @@ fn slug(word: Word) -> Text {
   word.text.bytes.filter(byte => byte is 'A'..='Z').utf8_lossy().lower_ascii()
 }
 
-pub fn encode(spoken: Bulletin) -> Text {
-  slugs = spoken.said.map(said => slug(said.word)).join("-")
-  "{slugs.size}-{slugs}"
+pub fn encode(link: Link) -> Text {
+  rest = match link {
+    :words(spoken) => spoken.said.map(said => slug(said.word)).join("-")
+    :challenge(recorded) => "{recorded.seed}-{write_picks(recorded.picks())}"
+  }
+
+  "{rest.size}-{rest}"
 }
 
-pub fn decode(text: Str) -> Bulletin? {
-  // Older links have no size, and begin with their first word.
-  first = try text.bytes.first()
-  if not first.is_digit() { return read_slugs(text) }
+fn write_picks(picks: [Pick]) -> Text {
+  var text = "", next_index = 0
+  for i, pick in picks {
+    missed = pick.line_index - next_index
+    if missed > 0 { text.add("{missed}") } else if i > 0 { text.add("-") }
+    text.add(slug(pick.word))
+    next_index = pick.line_index + 1
+  }
 
-  (size, some(slugs)) = text.cut('-') else return none
-  if size.to_int() != slugs.size { return none }
-  read_slugs(slugs)
+  text
 }
+
+pub fn decode(text: Str) -> Link? {
+  if not starts_with_digit(text) { return :words(try read_slugs(text)) }
+
+  (size, some(rest)) = text.cut('-') else return none
+  if size.to_int() != rest.size { return none }
+  if not starts_with_digit(rest) { return :words(try read_slugs(rest)) }
+
+  (seed, some(picks)) = rest.cut('-') else return none
+  :challenge(try recording.replay(try seed.to_int(), try read_picks(picks)))
+}
+
+fn starts_with_digit(text: Str) -> Bool { text.bytes.first() is some('0'..='9') }
 
 // Only the game's own words are accepted, so a link can't put any others in her mouth.
 fn read_slugs(slugs: Str) -> Bulletin? {
@@ -33,8 +70,30 @@ fn read_slugs(slugs: Str) -> Bulletin? {
   spoken
 }
 
-// However a link is cut short, what's left can't be taken for a bulletin.
-pub proof fn refuses_every_cut(spoken: Bulletin, left: Str) {
-  spec whole = encode(spoken)
+// There's always at least one.
+fn read_picks(text: Str) -> List<Pick>? {
+  var picks = List<Pick>(), next_index = 0
+  for piece in text.split('-') {
+    var from = 0
+    loop {
+      middle = piece.bytes.skip(from, digits)
+      end = piece.bytes.skip(middle, letters)
+      missed = if from == middle { 0 } else { try piece[from..middle].to_int() }
+      if missed >= most_lines - next_index { return none }
+
+      line_index = next_index + missed
+      picks.push(Pick { line_index, word: try words_by_slug.get(piece[middle..end]) })
+      next_index = line_index + 1
+      from = end
+      if from == piece.size { break }
+    }
+  }
+
+  picks
+}
+
+// However a link is cut short, what's left can't be taken for a bulletin or a challenge.
+pub proof fn refuses_every_cut(link: Link, left: Str) {
+  spec whole = encode(link)
   claim if left.size < whole.size and left.bytes.is_prefix_of(whole.bytes) { decode(left) is none }
 }

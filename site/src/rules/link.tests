@@ -1,7 +1,8 @@
 import ./grammar { Part }
-import ./helpers { bulletin_of }
+import ./helpers { bulletin_of, cactus_link, cactus_route, cactus_seed, play_moves, play_route }
+import ./writer { Writer }
 
-expect encode(bulletin_of("SADLY, PIG WEDS NASA AGAIN.")) == "25-sadly-pig-weds-nasa-again"
+expect encode(:words(bulletin_of("SADLY, PIG WEDS NASA AGAIN."))) == "25-sadly-pig-weds-nasa-again"
 expect decode(each("", "pig-", "pig-weds-you", "<b>pig</b>")) is none
 expect decode(each("0-", "3-you", "2-pig", "4-pig", "3pig", "99999999999999999999-pig")) is none
 
@@ -20,17 +21,17 @@ fn bulletin_from(picks: [u16]) -> Bulletin {
 
 test "a bulletin comes back from its link, stumbles and all" (picks: List<u16>) {
   spoken = bulletin_from(picks)
-  expect decode(encode(spoken))?.said == spoken.said
+  expect decode(encode(:words(spoken))) == Link.words(spoken)
 }
 
 test "no bulletin comes from a link that's cut short" (picks: List<u16>) {
-  whole = encode(bulletin_from(picks))
+  whole = encode(:words(bulletin_from(picks)))
   for size in 0..whole.size { expect decode(whole[..size]) is none }
 }
 
 // A chat app would leave a last mark out of the link.
 test "a link ends in a letter or a digit" (picks: List<u16>) {
-  expect encode(bulletin_from(picks)).bytes.last() is some('a'..='z' | '0'..='9')
+  expect encode(:words(bulletin_from(picks))).bytes.last() is some('a'..='z' | '0'..='9')
 }
 
 // People have links with these words, so this list doesn't follow the lexicon, and never shrinks.
@@ -70,9 +71,93 @@ table words_sent(part: Part) -> Str {
 test "a link with no size still gives each word that was ever sent, with its part of speech" {
   for part in Part.all {
     texts = words_sent(part).words().list()
-    slugs = texts.map(text => text.lower_ascii().bytes.filter(byte => not ".,:!?".has(byte)))
-    spoken = decode(slugs.map(bytes => bytes.utf8_lossy()).join("-")) else panic("it was refused")
+    slugs = texts.map(each => each.lower_ascii().bytes.filter(byte => not ".,:!?".has(byte)))
+    text = slugs.map(bytes => bytes.utf8_lossy()).join("-")
+    some(:words(spoken)) = decode(text) else panic("it was refused")
     expect spoken.said.map(said => said.word.text).join(" ") == texts.join(" ")
     expect spoken.said.all(said => said.word.part == part)
   }
+}
+
+fn link_for(route: Str) -> Link { :challenge(Recording.of(play_route(cactus_seed, route))) }
+
+test "a challenge's link has its seed, its words and the lines that it missed" {
+  (route, text) = each(
+    (cactus_route, cactus_link),
+    ("CACTUS BANS _ BUT", "25-330359800-cactus-bans1but"),
+    ("_ _ NASA SOGGY", "21-330359800-2nasa-soggy"),
+    ("ZEUS _ _", "14-330359800-zeus"),
+  )
+  expect encode(link_for(route)) == text and decode(text) == link_for(route)
+}
+
+test "any run comes back from its link, and from no cut of it" (seed: u32, moves: [u8; 20]) {
+  link = Link.challenge(Recording.of(play_moves(Int(seed), concat([moves, [0]]))))
+  whole = encode(link)
+  expect decode(whole) == link and whole.bytes.last() is some('a'..='z')
+  for size in 0..whole.size { expect decode(whole[..size]) is none }
+}
+
+test "a challenge is refused if it has no words, one that's off its line, or a number too large" {
+  rest = each(
+    "330359800",
+    "330359800-",
+    "330359800-cactus-",
+    "330359800-cactus1",
+    "330359800-cactus--bans",
+    "330359800-cactusé",
+    "330359800-bans",
+    "330359800-cactus-zeus",
+    "330359800-cactus1bans",
+    "330359800-giant",
+    "330359801-cactus-bans",
+    "330359800-cactus999999999bans",
+    "330359800-cactus9223372036854775807bans",
+    "330359800-cactus99999999999999999999bans",
+    "99999999999999999999-cactus",
+  )
+  expect decode("{rest.size}-{rest}") is none
+}
+
+test "with any one character changed, a link is refused, or has what a real run would" {
+  var accepted = 0
+  for at in 0..cactus_link.size {
+    for byte in u8(' ')..='~' {
+      edited = "{cactus_link[..at]}{Char(byte)}{cactus_link[at + 1..]}"
+      link = decode(edited) else continue
+      :challenge(recorded) = link else panic("it opened as an older link")
+      var route = List<Text>()
+      for pick in recorded.picks() {
+        route.grow_by(pick.line_index - route.size, "_")
+        route.push(pick.word.text)
+      }
+
+      expect Recording.of(play_route(recorded.seed, route.join(" "))) == recorded
+      accepted += 1
+    }
+  }
+
+  // Each character is changed to itself, too.
+  expect accepted >= cactus_link.size
+}
+
+// This takes only words of at least so many letters, and misses some lines before each.
+test "a link of 150 words has room for the site's address in 2,000 characters" {
+  (shortest, least_missed) = each((1, 0), (10, 0), (10, 10), (10, 100))
+  var script = Writer(999_999_999), picks = List<Pick>(), line_index = 0, missed = 0
+  while picks.size < 150 {
+    longest = script.next_line().platforms.map(each => each.word).max_by(word => slug(word).size)
+    if longest is some(word) and slug(word).size >= shortest and missed >= least_missed {
+      picks.push(Pick { line_index, word })
+      missed = 0
+    } else {
+      missed += 1
+    }
+
+    line_index += 1
+  }
+
+  link = Link.challenge(recording.replay(999_999_999, picks) else panic("it was refused"))
+  expect decode(encode(link)) == link
+  expect encode(link).size < if least_missed < 100 { 1850 } else { 1970 }
 }

@@ -1,5 +1,5 @@
-import test_tabs { css, open_tab }
-import ./helpers { copy_link, figures, finish, follow }
+import test_tabs { BrowserTab, css, open_tab, wait }
+import ./helpers { copy_link, figures, finish, follow, press, take_challenge }
 import ./rules/helpers as rule_helpers { cactus_link, cactus_route }
 
 with test_tabs
@@ -19,6 +19,8 @@ test "a finished run's link shows its words and its audience, to a friend and af
   tab.reload()
   for reader in [friend, tab] {
     expect reader.texts(css(".stories p")) == stories and figures(reader) == ["4,800", "–", "–"]
+    expect reader.texts(css(".next-run button")) == ["Beat 4,800 viewers", "Make your own"]
+    expect reader.texts(css("button.primary")) == ["Beat 4,800 viewers"]
     expect copy_link(reader) == address
   }
 
@@ -64,4 +66,108 @@ test "an older link has no figures and no challenge, and neither has the one tha
       == ["Play it back", "Copy text", "Copy link", "Make your own"]
     expect copy_link(tab) == "/?bulletin={copied}"
   }
+}
+
+// Each word of the lines to come, and where it is.
+fn script_of(tab: BrowserTab) -> List<Text> {
+  var placed = List<Text>()
+  for row in 0..tab.count(css(".line")) {
+    line = ".line.next" + " + .line".repeat(row)
+    for i, word in tab.texts(css("{line} text")) {
+      left = helpers.number(tab, "{line} .word:nth-child({i + 1}) rect", "x")
+      placed.push("{word} {left} {helpers.offset(tab, line).1}")
+    }
+  }
+
+  placed
+}
+
+test "a challenge has the rival's script, however it's played, and past where the rival stopped" {
+  set_time_limit(2m)
+  first = helpers.start()
+  opening = script_of(first)
+  follow(first, "CACTUS BANS")
+  later = script_of(first)
+  finish(first)
+
+  friend = take_challenge(copy_link(first), browser: "friend")
+  friend.resize(390, 700)
+  expect script_of(friend) == opening
+  follow(friend, "_ FOREVER.")
+  expect script_of(friend) == later
+}
+
+test "the same play gives the same run, with a rival or without" {
+  set_time_limit(2m)
+  var runs = List<List<Text>>()
+  for has_rival in [false, true] {
+    tab = if has_rival { take_challenge(address, browser: "friend") } else { helpers.start() }
+    var seen = helpers.follow_and_read(tab, "ZEUS BANS _ UNVEILS SNAIL", () => {
+      "{figures(tab)[..2].join(" ")} {tab.texts(css(".suggested text")).join(" ")}"
+    })
+
+    finish(tab)
+    seen.append(tab.texts(css(".tally, .record, .stories > p")))
+    runs.push(seen + [copy_link(tab)])
+  }
+
+  expect runs[0] == runs[1]
+}
+
+test "the address has the rival's link during a challenge, and mine once I've a bulletin" {
+  set_time_limit(2m)
+  tab = take_challenge(address)
+  follow(tab, "ZEUS")
+  expect tab.address() == address
+  finish(tab)
+  expect tab.address() == "/?bulletin=14-330359800-zeus"
+  expect tab.texts(css(".next-run button")) == ["Try again", "Go live again"]
+
+  press(tab, "Try again")
+  expect tab.address() == address and figures(tab) == ["0", "×1", "1.0"]
+  follow(tab, "CACTUS")
+  tab.reload()
+  expect tab.texts(css(".stories p")) == stories and tab.is_visible("Beat 4,800 viewers")
+}
+
+test "a challenge with no words can be tried again, and a reload shows the rival's bulletin" {
+  set_time_limit(2m)
+  tab = take_challenge(address)
+  finish(tab)
+  expect tab.is_visible("Try again") and tab.is_disabled("Copy link")
+  expect tab.count(css(".record")) == 0
+  tab.reload()
+  expect tab.texts(css(".stories p")) == stories and tab.is_visible("Beat 4,800 viewers")
+}
+
+test "a pause keeps the challenge" {
+  tab = take_challenge(address)
+  opening = script_of(tab)
+  tab.press("p")
+  press(tab, "Back on air")
+  expect script_of(tab) == opening and tab.address() == address
+}
+
+test "Make your own and Go live again deal a fresh script, with no rival" {
+  set_time_limit(2m)
+  button = each("Make your own", "Go live again")
+  tab = open_tab(address)
+  if button == "Go live again" {
+    press(tab, "Beat 4,800 viewers")
+    finish(tab)
+  }
+
+  press(tab, button)
+  expect helpers.next_words(tab) != ["BIGFOOT", "OUTWITS", "CACTUS", "ZEUS", "INDOORS."]
+  expect not tab.address().contains("bulletin")
+  finish(tab)
+  expect tab.texts(css(".next-run button")) == ["Go live again"]
+}
+
+test "taking a challenge ends a playback" {
+  tab = open_tab(address)
+  tab.click("Play it back")
+  tab.click("Beat 4,800 viewers")
+  wait(2s)
+  expect tab.count(css(".bubble")) == 0 and tab.is_visible("WHATEVER YOU LAND ON")
 }

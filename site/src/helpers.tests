@@ -5,9 +5,20 @@ import ./rules/lexicon
 
 pub fn start() -> BrowserTab {
   tab = open_tab("/")
+  press(tab, "Go live")
+  tab
+}
+
+// Presses a button that starts a run, and waits until the screen takes clicks.
+pub fn press(tab: BrowserTab, button: Str) {
   tab.set_frame_rate(20)
-  tab.click("Go live")
+  tab.click(button)
   wait(400ms)
+}
+
+pub fn take_challenge(address: Str, browser: Str = "tab") -> BrowserTab {
+  tab = open_tab(address, browser: browser)
+  press(tab, css("button.primary", showing: "Beat"))
   tab
 }
 

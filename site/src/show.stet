@@ -30,6 +30,9 @@ pub live is_record = @record_set == @best_audience
 // before a reload. It lasts until the player goes live.
 pub var received: Link? = none
 
+// The run to beat, from the start of a challenge until the player leaves its result.
+pub var rival: Recording? = none
+
 pub live spoken = @received?.bulletin() else @run.bulletin
 
 // As much of the bulletin as the studio is showing.
@@ -50,17 +53,34 @@ pub fn link_text() -> Text { link.encode(@received else :challenge(Recording.of(
 fn new_run() -> Game { Game(Random.below(1_000_000_000)) }
 
 pub fn go_live() {
-  if @phase == :off_air { reset() }
+  if @phase == :off_air { reset(none) }
+  go_on_air()
+}
+
+pub fn challenge(recorded: Recording) {
+  reset(recorded)
+  go_on_air()
+}
+
+fn go_on_air() {
   if @phase != :paused { delivery.open_programme() }
   @phase = :on_air
   ignore_clicks()
 }
 
-fn reset() {
+// The run gets nothing from its rival but the seed.
+fn reset(take opponent: Recording?) {
   playback.stop()
+  if opponent is some(recorded) {
+    router.replace("?bulletin={link.encode(:challenge(recorded))}")
+    @run = Game(recorded.seed)
+  } else {
+    router.replace("?")
+    @run = new_run()
+  }
+
   @received = none
-  router.replace("?")
-  @run = new_run()
+  @rival = opponent
   @player = Controls()
 }
 

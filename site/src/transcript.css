@@ -26,7 +26,9 @@ header p { margin: 0; color: #565c6e; font-size: max(0.75rem, 2.5cqw) }
 
 footer { display: grid; grid-template-columns: repeat(3, 1fr); gap: 1.5cqw }
 button { height: 2.7em; padding-inline: 0.3em; font-size: max(0.75rem, 2.6cqw); font-weight: 600; white-space: nowrap }
-.primary { grid-column: 1 / -1; font-weight: 800 }
+.next-run { display: flex; grid-column: 1 / -1; gap: inherit }
+.next-run button { flex: auto }
+.primary { font-weight: 800 }
 
 @keyframes feed { from { translate: 0 1rem; opacity: 0 } }
 

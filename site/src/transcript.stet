@@ -59,13 +59,35 @@ view Buttons(spoken: Bulletin) {
     <button disabled={is_silent} on.click={copy_text(address(), "Link copied")}>
       <Icon name={icons.link}/>"Copy link"
     </button>
-    <button class="primary" on.click={show.go_live()}>
-      if show.received is none { "Go live again" } else { "Make your own" }
-    </button>
+    <NextRun/>
   </footer>
   if @uncopied is some(text) {
     <CopyByHand key={text} text={text} on.close={@uncopied = none}/>
   }
+}
+
+// A challenge is the main button, where there's one to take.
+view NextRun() {
+  live offered = if show.received is some(:challenge(recorded)) {
+    some(recorded)
+  } else {
+    show.rival
+  }
+
+  <div class="next-run">
+    if @offered is some(recorded) {
+      <button class="primary" on.click={show.challenge(recorded)}>
+        if show.received is none {
+          "Try again"
+        } else {
+          "Beat {recorded.viewers.with_commas()} viewers"
+        }
+      </button>
+    }
+    <button class.primary={@offered is none} on.click={show.go_live()}>
+      if show.received is none { "Go live again" } else { "Make your own" }
+    </button>
+  </div>
 }
 
 fn address() -> Text {

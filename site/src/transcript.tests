@@ -172,7 +172,7 @@ test "from the end of a run, only going live loses its bulletin" {
     expect tab.texts(css(".stories p")) == [words]
   }
 
-  tab.click(css("button.primary"))
+  tab.click("Make your own")
   tab.reload()
   expect tab.is_visible("Go live")
 }

@@ -10,6 +10,7 @@
   --amber: #ffc93c;
   --good: #5fe0a5;
   --bad: #ff6474;
+  --rival: #5cb8ff;
   --dim: #9aa7c4;
 }
 

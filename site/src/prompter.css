@@ -34,6 +34,13 @@ text {
 .read.underfoot text { fill: var(--ink) }
 .trail { fill: none; stroke: #5fe0a580; stroke-width: 2.5; stroke-dasharray: 0 7; stroke-linecap: round }
 
+.rival { fill: var(--rival); pointer-events: none }
+
+/* A mark is dark inside, so that the cursor stands out in front of it. */
+.rival .mark { fill: #1d56c0; stroke: var(--rival); stroke-width: 1.6; stroke-linejoin: round }
+.rival .label { font-size: 24px }
+.rival.stumble .passed text { text-decoration: line-through }
+
 .award { fill: var(--amber); font-size: 18px; text-anchor: middle; animation: rise 1s ease-in forwards }
 .award.stumble { fill: var(--bad) }
 

@@ -3,12 +3,14 @@ import ./rules/cursor { Cursor, pixel }
 import ./rules/game { Landing, line_y, slab_height }
 import ./rules/grammar { can_continue }
 import ./rules/line { Platform, line_width }
+import ./rules/recording { Recording }
 import ./rules/scroll { screen_height }
 import ./show
 
 // The lines above this one have left the screen.
 live first_shown = max(0, (show.run.scroll.top / pixel - line_y(0)) / game.line_spacing)
 live next_index = show.run.next_index
+live lines_written = show.run.lines.size
 live is_standing = show.run.cursor.footing is not none
 
 // The player is shown which words fit until they've finished a story.
@@ -37,6 +39,7 @@ pub view Screen() {
     <g class="script" transform="translate(0 {-to_pixels(show.run.scroll.top)})">
       <CueMark/>
       <Trail/>
+      if show.rival is some(rival) { <RivalsRoute rival={rival}/> }
       for landing in show.run.landings {
         if landing.line_index >= @first_shown { <ReadWord landing={landing}/> }
       }
@@ -55,6 +58,9 @@ pub view Screen() {
 view CueMark() {
   <text class="direction" x="50%" y="120">"[ JUMP DOWN TO A WORD ]"</text>
   <text class="direction" x="50%" y="156">"[ FIRST STORY ONLY: GREEN WORDS FIT ]"</text>
+  if show.rival is not none {
+    <text class="direction" x="50%" y="192">"[ BLUE MARKS SHOW YOUR RIVAL’S WORDS ]"</text>
+  }
 
   span = game.cue_mark
 
@@ -83,6 +89,51 @@ view Trail() {
     (x2, y2) = (to.platform.span().middle(), line_y(to.line_index))
     <path class="trail" d="M{x1} {y1}C{x1} {y2} {x2} {y1} {x2} {y2}"/>
   }
+}
+
+// This is drawn before the words, and in the space above them, so it can't hide a letter.
+view RivalsRoute(rival: Recording) {
+  for landing in rival.landings if @first_shown <= landing.line_index < @lines_written {
+    <RivalsWord landing={landing} is_last={landing == rival.landings.last()}/>
+  }
+}
+
+// A spent line isn't drawn, so the rival's word stays behind for the mark to point to.
+view RivalsWord(landing: Landing, is_last: Bool) {
+  live is_shared = show.run.landings.any(mine => {
+    mine.line_index == landing.line_index and mine.platform == landing.platform
+  })
+
+  span = landing.platform.span()
+
+  <g
+    class="rival"
+    class.stumble={landing.said.is_stumble}
+    transform="translate(0 {line_y(landing.line_index)})"
+  >
+    // A mark is never wider than its word, even if that's a single letter.
+    <g transform="translate({span.middle()} -5) scale({if span.width() < 24 { 1.0 } else { 1.5 }})">
+      if landing.said.is_stumble {
+        <path class="mark" d="M0 -6l5 5l2 -2l-5 -5l5 -5l-2 -2l-5 5l-5 -5l-2 2l5 5l-5 5l2 2z"/>
+      } else {
+        <path class="mark" d="M0 -1l7 -7l-7 -7l-7 7z"/>
+      }
+    </g>
+    if is_last { <LastWordLabel middle={span.middle()}/> }
+    if landing.line_index < @next_index and not @is_shared {
+      <g class="passed"><Letters platform={landing.platform}/></g>
+    }
+  </g>
+}
+
+// It's on whichever side of the mark has more room.
+view LastWordLabel(middle: Int) {
+  width = 290
+  left = if middle < line_width / 2 { middle + 22 } else { middle - 22 - width }
+
+  <text class="label" x={left} y="-9" textLength={width} lengthAdjust="spacingAndGlyphs">
+    "RIVAL GOT NO FURTHER"
+  </text>
 }
 
 view UnreadLine(index: Int) {

@@ -19,6 +19,10 @@ dt, .hint b {
 }
 
 dd { margin: 0; font: 700 min(1.9rem, 8cqw)/1.2 var(--font-prompter); transform-origin: left }
+.lead { grid-column: span 2 }
+.to-beat dd { color: var(--rival) }
+.ahead { color: var(--good) }
+.behind { color: var(--bad) }
 .rising { color: var(--amber); animation: swell 0.5s }
 .jolted { animation: swell 0.5s, redden 1.2s }
 
@@ -48,4 +52,9 @@ dd { margin: 0; font: 700 min(1.9rem, 8cqw)/1.2 var(--font-prompter); transform-
 
   dt { font-size: 0.6rem; letter-spacing: 0.06em }
   dd { font-size: min(1rem, 5cqw); transform-origin: right }
+}
+
+/* In a window that's shorter than the page, this keeps the lead in view beside the whole screen. */
+@media (orientation: landscape) and (width > 35rem) {
+  .gauges:has(.lead) { margin-bottom: calc(var(--page-height) - 100dvh) }
 }

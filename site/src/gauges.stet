@@ -1,6 +1,8 @@
 // The figures and the hint that go with a run.
 import ./rules/grammar { Stage }
 import ./rules/link { Link }
+import ./rules/recording { Recording }
+import ./rules/rivalry
 import ./rules/scroll
 import ./show
 
@@ -23,6 +25,8 @@ const no_figure = "–"
 pub view Gauges() {
   <dl class="gauges">
     if show.received is some(received) { <LinkFigures received={received}/> } else { <RunFigures/> }
+    // The lead leaves out the lines that weren't reached, so it would be at odds with the result.
+    if show.rival is some(rival) and show.phase != :off_air { <RivalFigures rival={rival}/> }
   </dl>
 }
 
@@ -47,6 +51,20 @@ view LinkFigures(received: Link) {
   <div><dt>"Viewers"</dt><dd>{audience}</dd></div>
   <div><dt>"Streak"</dt><dd>{no_figure}</dd></div>
   <div><dt>"Speed"</dt><dd>{no_figure}</dd></div>
+}
+
+view RivalFigures(rival: Recording) {
+  live lead = rivalry.lead(show.run, rival)
+
+  <div class="to-beat"><dt>"To beat"</dt><dd>{rival.viewers.with_commas()}</dd></div>
+  <div class="lead">
+    <dt>"Your lead"</dt><dd class.ahead={@lead > 0} class.behind={@lead < 0}>{signed(@lead)}</dd>
+  </div>
+}
+
+fn signed(lead: Int) -> Text {
+  if lead == 0 { return "Level" }
+  "{if lead > 0 { "+" } else { "−" }}{lead.abs().with_commas()}"
 }
 
 pub view Hint() {

@@ -1,5 +1,6 @@
 import test_tabs { css }
 import ./helpers { figures, jump_at, land_on, next_words, part_of, slab_edges, start, tell_story }
+import ./rules/helpers as rule_helpers { cactus_link }
 import ./rules/grammar { Part, can_continue }
 
 with test_tabs
@@ -59,4 +60,32 @@ test "the words that fit are picked out, for the first story only" {
   expect tab.texts(css(".suggested text")) == openings
   _ = tell_story(tab)
   expect tab.count(css(".suggested")) == 0
+}
+
+fn leads_along(tab: test_tabs.BrowserTab, route: Str) -> List<Text> {
+  helpers.follow_and_read(tab, route, () => tab.texts(css(".lead dd")).join(""))
+}
+
+test "a challenge shows the audience to beat and the lead, until its result" {
+  set_time_limit(2m)
+  tab = helpers.take_challenge("/?bulletin={cactus_link}")
+  expect figures(tab) == ["0", "×1", "1.0", "4,800", "Level"]
+  expect leads_along(tab, "ZEUS BANS NASA SOGGY MAYBE?") == ["+200", "+200", "+400", "−400", "−500"]
+  tab.press("p")
+  expect figures(tab)[0] == "2,600" and figures(tab)[3..] == ["4,800", "−500"]
+  tab.press("p")
+  helpers.finish(tab)
+  expect figures(tab).size == 3
+
+  helpers.press(tab, "Try again")
+  leads = leads_along(tab, "CACTUS BANS WIZARD BUT SNAIL SUES SOCK OVERNIGHT. CLOWN")
+  expect leads == List<Text>.filled(8, "Level") + ["+1,200"]
+  helpers.finish(tab)
+  helpers.press(tab, "Go live again")
+  expect figures(tab) == ["0", "×1", "1.0"]
+}
+
+test "the lead changes on a missed line" {
+  tab = helpers.take_challenge("/?bulletin=36-330359800-zeus-bans-nasa-soggy-maybe")
+  expect leads_along(tab, "_") == ["−700"] and tab.texts(css(".to-beat dd")) == ["2,600"]
 }

@@ -124,7 +124,7 @@ test "the address has the rival's link during a challenge, and mine once I've a 
   expect tab.texts(css(".next-run button")) == ["Try again", "Go live again"]
 
   press(tab, "Try again")
-  expect tab.address() == address and figures(tab) == ["0", "×1", "1.0"]
+  expect tab.address() == address and figures(tab) == ["0", "×1", "1.0", "4,800", "Level"]
   follow(tab, "CACTUS")
   tab.reload()
   expect tab.texts(css(".stories p")) == stories and tab.is_visible("Beat 4,800 viewers")
@@ -134,6 +134,7 @@ test "a challenge with no words can be tried again, and a reload shows the rival
   set_time_limit(2m)
   tab = take_challenge(address)
   finish(tab)
+  expect tab.is_visible("You lost by 4,800 viewers") and tab.texts(css(".theirs p")) == stories
   expect tab.is_visible("Try again") and tab.is_disabled("Copy link")
   expect tab.count(css(".record")) == 0
   tab.reload()
@@ -162,6 +163,7 @@ test "Make your own and Go live again deal a fresh script, with no rival" {
   expect not tab.address().contains("bulletin")
   finish(tab)
   expect tab.texts(css(".next-run button")) == ["Go live again"]
+  expect tab.count(css(".verdict, .theirs")) == 0
 }
 
 test "taking a challenge ends a playback" {
@@ -170,4 +172,43 @@ test "taking a challenge ends a playback" {
   tab.click("Beat 4,800 viewers")
   wait(2s)
   expect tab.count(css(".bubble")) == 0 and tab.is_visible("WHATEVER YOU LAND ON")
+}
+
+test "the result has both bulletins, and all else on its sheet is of my run alone" {
+  set_time_limit(2m)
+  mine = "ZEUS BANS NASA SOGGY MAYBE?"
+  tab = take_challenge(address)
+  tab.resize(390, 700)
+  follow(tab, mine)
+  finish(tab)
+  expect tab.texts(css(".tally, .record, .verdict"))
+    == ["5 words · 1 story · 1 stumble", "New record 2,600 viewers", "You lost by 2,200 viewers"]
+  expect tab.texts(css(".stories p, .stories h3"))
+    == [mine, "Your rival’s bulletin 4,800 viewers"] + stories
+  expect tab.texts(css(".theirs p")) == stories and figures(tab)[0] == "2,600"
+  tab.click("Copy text")
+  expect tab.copied() == mine
+
+  tab.click("Play it back")
+  expect test_tabs.becomes_true(5s, () => tab.texts(css(".bubble text")) == ["MAYBE?"])
+  wait(2s)
+  expect tab.is_visible("Play it back") and tab.texts(css(".headline")) == [mine]
+
+  first = open_tab(copy_link(tab), browser: "friend")
+  expect first.texts(css(".stories p")) == [mine] and first.is_visible("Beat 2,600 viewers")
+  expect first.count(css(".verdict, .theirs")) == 0 and not first.screen().contains("4,800")
+}
+
+test "trying again meets the same rival, and not my last run" {
+  set_time_limit(3m)
+  tab = take_challenge(address)
+  follow(tab, "CACTUS BANS WIZARD BUT SNAIL SUES SOCK OVERNIGHT. CLOWN")
+  finish(tab)
+  expect tab.texts(css(".record, .verdict"))
+    == ["New record 5,800 viewers", "You won by 1,000 viewers"]
+
+  press(tab, "Try again")
+  follow(tab, cactus_route)
+  finish(tab)
+  expect tab.texts(css(".record, .verdict")) == ["Your record 5,800 viewers", "A dead heat"]
 }

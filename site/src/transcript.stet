@@ -6,6 +6,8 @@ import ./by_hand { CopyByHand }
 import ./captions { Words }
 import ./copier { Copier }
 import ./rules/bulletin { Bulletin }
+import ./rules/recording { Recording }
+import ./rules/rivalry
 import ./show
 import ./playback
 
@@ -16,15 +18,40 @@ pub view Transcript(spoken: Bulletin) {
       <h2>"Tonight’s bulletin"</h2>
       <p class="tally">{tally(spoken)}</p>
       <Record/>
+      if show.rival is some(rival) { <Verdict rival={rival}/> }
     </header>
     <div class="stories" tabindex="0" role="group" aria-label="What she said">
-      for i, story in spoken.stories() key i { <p><Words story={story}/></p> }
+      <Stories spoken={spoken}/>
       if spoken.said.is_empty() {
         <em>"Dead air. Jump down to a word, and she’ll have something to say."</em>
       }
+      if show.rival is some(rival) { <RivalsBulletin rival={rival}/> }
     </div>
     <Buttons spoken={spoken}/>
   </article>
+}
+
+view Stories(spoken: Bulletin) {
+  for i, story in spoken.stories() key i { <p><Words story={story}/></p> }
+}
+
+view Verdict(rival: Recording) {
+  live outcome = rivalry.outcome(show.run, rival)
+
+  <p class="verdict" class.won={@outcome is :won(_)} class.lost={@outcome is :lost(_)}>
+    match @outcome {
+      :won(margin) => "You won by {margin.with_commas()} viewers"
+      :lost(margin) => "You lost by {margin.with_commas()} viewers"
+      :dead_heat => "A dead heat"
+    }
+  </p>
+}
+
+view RivalsBulletin(rival: Recording) {
+  <section class="theirs">
+    <h3>"Your rival’s bulletin " <small>"{rival.viewers.with_commas()} viewers"</small></h3>
+    <Stories spoken={rival.bulletin}/>
+  </section>
 }
 
 view Buttons(spoken: Bulletin) {

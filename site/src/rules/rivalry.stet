@@ -7,3 +7,12 @@ pub fn lead(run: Game, rival: Recording) -> Int {
   reached = rival.landings.filter(landing => landing.line_index < run.next_index)
   run.ratings.viewers - reached.sum(landing => landing.viewers_won)
 }
+
+pub type Outcome = won(margin: Int) | lost(margin: Int) | dead_heat
+
+// Unlike the lead, this counts all of the rival's viewers, even on lines that the run never
+// reached.
+pub fn outcome(run: Game, rival: Recording) -> Outcome {
+  margin = run.ratings.viewers - rival.viewers
+  if margin > 0 { :won(margin) } else if margin < 0 { :lost(-margin) } else { :dead_heat }
+}

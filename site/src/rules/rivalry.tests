@@ -18,3 +18,14 @@ test "a run that copies its rival is level all the way" (seed: Int, moves: [u8; 
   rival = Recording.of(play_moves(seed, moves))
   expect lead(play_moves(seed, moves[..Int(done) % 13]), rival) == 0
 }
+
+test "the outcome compares the final audiences" {
+  rival = Recording.of(play_route(cactus_seed, cactus_route))
+  (route, expected) = each(
+    ("", Outcome.lost(4800)),
+    ("ZEUS BANS NASA SOGGY MAYBE?", Outcome.lost(2200)),
+    ("CACTUS BANS WIZARD BUT SNAIL SUES SOCK OVERNIGHT. CLOWN", Outcome.won(1000)),
+    (cactus_route, Outcome.dead_heat),
+  )
+  expect outcome(play_route(cactus_seed, route), rival) == expected
+}

@@ -1,6 +1,7 @@
 // How to play.
 import widgets/dialog { Dialog }
 import widgets/shortcuts { KeyCaps }
+import ./more_below { MoreBelow }
 import ./rules/ratings { top_multiplier }
 
 pub view Help(on.close) {
@@ -33,7 +34,16 @@ pub view Help(on.close) {
       <p>
         "Shorter words win more. Each finished story holds the scroll for a breath and raises your streak, up to ×{top_multiplier}. A stumble or a missed line ends the streak."
       </p>
+
+      <h3>"Challenges"</h3>
+      <p>
+        "Your run’s link challenges a friend to beat its audience on the same script. In a challenge, a blue diamond marks each word that your rival landed on, and a cross marks a stumble."
+      </p>
+      <p>
+        "Your lead is your viewers, less those that your rival had won on the lines that you’ve reached. The larger final audience wins. Then try again, or copy your link to challenge them back."
+      </p>
       <button class="primary" on.click={on.close()}>"Got it"</button>
     </div>
+    <MoreBelow/>
   </Dialog>
 }

@@ -10,3 +10,9 @@ test "each example is a whole sentence, in the game's own words and grammar" wit
     expect bulletin_of(example).stumbles() == 0 and bulletin_of(example).finished_stories() == 1
   }
 }
+
+test "the help explains challenges" with test_tabs {
+  tab = open_tab("/")
+  tab.click("How to play")
+  expect tab.is_visible("Challenges") and tab.has_text(css(".help"), "on the same script")
+}

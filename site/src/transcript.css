@@ -36,6 +36,7 @@ header .lost { background: var(--ink); color: var(--paper) }
 
 .stories { overflow-y: auto; font: 700 max(0.85rem, 3.2cqw) / 1.35 var(--font-prompter) }
 .stories p { margin: 0 0 0.7em; padding-left: 0.7em; border-left: 3px solid var(--news-red) }
+.stories p:last-of-type { margin-bottom: 0.2em }
 .stories em { font-weight: 400 }
 
 .theirs { margin-top: 0.9em; padding-top: 0.6em; border-top: 1px solid #565c6e; color: #1d4a9e }

@@ -5,6 +5,7 @@ import widgets/toasts
 import ./by_hand { CopyByHand }
 import ./captions { Words }
 import ./copier { Copier }
+import ./more_below { MoreBelow }
 import ./rules/bulletin { Bulletin }
 import ./rules/recording { Recording }
 import ./rules/rivalry
@@ -26,6 +27,7 @@ pub view Transcript(spoken: Bulletin) {
         <em>"Dead air. Jump down to a word, and she’ll have something to say."</em>
       }
       if show.rival is some(rival) { <RivalsBulletin rival={rival}/> }
+      <MoreBelow/>
     </div>
     <Buttons spoken={spoken}/>
   </article>

@@ -51,7 +51,7 @@ test "a transcript that's too long for its sheet reads downward, and scrolls to 
     expect stories[i - 1].y + stories[i - 1].height <= stories[i].y
   }
 
-  (sheet, last) = (css(".stories"), css(".stories p:last-child"))
+  (sheet, last) = (css(".stories"), css(".stories p:last-of-type"))
   expect not tab.bounding_box(last).overlaps(tab.bounding_box(sheet))
   tab.scroll_by(sheet, 0.0, 5000.0)
   expect test_tabs.becomes_true(2s, () => tab.bounding_box(last).overlaps(tab.bounding_box(sheet)))

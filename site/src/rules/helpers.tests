@@ -3,6 +3,9 @@ import ./cursor { Input, pixel }
 import ./game { Game, Landing }
 import ./grammar { can_continue }
 import ./lexicon { Word }
+import ./link
+import ./recording
+import ./writer
 
 pub fn word_for(text: Str) -> Word { lexicon.look_up(text) else panic("that isn't a word") }
 
@@ -65,4 +68,17 @@ pub fn play_moves(seed: Int, moves: [u8]) -> Game {
   }
 
   run
+}
+
+// The link of a run with this many words, which all fit, and which end a story whenever they can.
+pub fn link_of_size(words: Int) -> Text {
+  var script = writer.Writer(cactus_seed), spoken = Bulletin(), picks = List<recording.Pick>()
+  for line_index in 0..words {
+    fitting = script.next_line().platforms.map(each => each.word).filter(word => can_continue(spoken.stage, word.part))
+    word = fitting.first_where(each => each.part == :ending) else fitting[0]
+    _ = spoken.say(word)
+    picks.push(recording.Pick { line_index, word })
+  }
+
+  link.encode(:challenge(recording.replay(cactus_seed, picks) else panic("it was refused")))
 }

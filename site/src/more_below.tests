@@ -1,0 +1,48 @@
+import test_tabs { BrowserTab, becomes_true, css, open_tab, wait }
+import ./rules/helpers { link_of_size }
+
+with test_tabs
+
+fn is_signed(tab: BrowserTab, box: Str) -> Bool {
+  sign = css("{box} .more span")
+  if tab.count(sign) == 0 { return false }
+  (inner, outer) = (tab.bounding_box(sign), tab.bounding_box(css(box)))
+  outer.y <= inner.y and inner.y + inner.height <= outer.y + outer.height + 0.5
+}
+
+test "a long bulletin shows that there's more below, until it's scrolled to its end" {
+  set_time_limit(2m)
+  tab = open_tab("/?bulletin={link_of_size(150)}")
+  tab.resize(390, 700)
+  tab.click("Copy link")
+  expect tab.has_text(css(".tally"), "150 words")
+    and (tab.copied() else panic("it's not copied")).size < 2000
+  expect becomes_true(2s, () => is_signed(tab, ".stories"))
+
+  tab.scroll_by(css(".stories"), 0.0, 200.0)
+  wait(1s)
+  expect is_signed(tab, ".stories")
+  tab.scroll_by(css(".stories"), 0.0, 5000.0)
+  expect becomes_true(2s, () => not tab.is_visible("More below"))
+  expect tab.bounding_box(css(".stories p:last-of-type"))
+    .overlaps(tab.bounding_box(css(".stories")))
+  tab.scroll_by(css(".stories"), 0.0, -40.0)
+  expect becomes_true(2s, () => is_signed(tab, ".stories"))
+}
+
+test "the sign follows the window's size, and a bulletin that fits has none" {
+  tab = open_tab("/?bulletin={link_of_size(30)}")
+  for (width, height, is_long) in [(1280, 800, false), (320, 256, true), (1280, 800, false)] {
+    tab.resize(width, height)
+    expect becomes_true(2s, () => is_signed(tab, ".stories") == is_long)
+  }
+}
+
+test "the help has the sign too, where it doesn't fit" {
+  tab = open_tab("/")
+  tab.resize(390, 700)
+  tab.click("How to play")
+  expect becomes_true(2s, () => is_signed(tab, "dialog"))
+  tab.scroll_by(css("dialog"), 0.0, 5000.0)
+  expect becomes_true(2s, () => not tab.is_visible("More below"))
+}

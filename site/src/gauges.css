@@ -50,7 +50,7 @@ dd { margin: 0; font: 700 min(1.9rem, 8cqw)/1.2 var(--font-prompter); transform-
     padding: 0.35rem min(0.6rem, 2cqw);
   }
 
-  dt { font-size: 0.6rem; letter-spacing: 0.06em }
+  dt { font-size: 0.6rem; letter-spacing: 0.06em; white-space: nowrap }
   dd { font-size: min(1rem, 5cqw); transform-origin: right }
 }
 

@@ -46,7 +46,7 @@ header .lost { background: var(--ink); color: var(--paper) }
 
 footer { display: grid; grid-template-columns: repeat(3, 1fr); gap: 1.5cqw }
 button { height: 2.7em; padding-inline: 0.3em; font-size: max(0.75rem, 2.6cqw); font-weight: 600; white-space: nowrap }
-.next-run { display: flex; grid-column: 1 / -1; gap: inherit }
+.next-run { display: flex; flex-wrap: wrap; grid-column: 1 / -1; gap: inherit }
 .next-run button { flex: auto }
 .primary { font-weight: 800 }
 

@@ -1,5 +1,5 @@
 #!/usr/bin/env -S python3 -B
-"""Every word on the screen stands out from what's behind it, and so does the cursor.
+"""Every word on the screen stands out from what's behind it, and so do the cursor and the marks.
 
 Each is compared, pixel by pixel, with a screenshot from which it's hidden.
 """
@@ -13,6 +13,7 @@ LEAST_CONTRAST = 3
 # This much of a box has to have that contrast. A letter's box is mostly empty.
 LEAST_OF_A_LETTER = 0.03
 LEAST_OF_THE_CURSOR = 0.6
+LEAST_OF_A_MARK = 0.1
 
 WORDS = ".screen text, .hint > *"
 
@@ -25,6 +26,10 @@ KINDS = [
     ".read.underfoot:not(.stumble) text",
     ".read:not(.underfoot).stumble text",
     ".read:not(.underfoot):not(.stumble) text",
+    ".passed text",
+    ".label",
+    ".rival.stumble .mark",
+    ".rival:not(.stumble) .mark",
     ".cursor.airborne",
     ".cursor:not(.airborne)",
 ]
@@ -47,7 +52,7 @@ THINGS = r"""(selector, kinds) => {
     const { top, bottom, height } = element.getBoundingClientRect();
     return !height || !element.closest("svg") || screen.top <= top && bottom <= screen.bottom;
   }).map(element => ({
-    name: element.textContent || "the cursor",
+    name: element.textContent || selector,
     kinds: kinds.filter(kind => element.matches(kind)),
     boxes: (element.textContent ? [...element.childNodes].flatMap(lettersOf) : [element])
       .map(part => part.getBoundingClientRect().toJSON()),
@@ -77,7 +82,9 @@ def check_screen(browser):
     """Gives the kinds that it saw."""
     browser.run(SETTLE)
     seen = set()
-    for selector, least in [(WORDS, LEAST_OF_A_LETTER), (".cursor", LEAST_OF_THE_CURSOR)]:
+    for selector, least in [
+        (WORDS, LEAST_OF_A_LETTER), (".cursor", LEAST_OF_THE_CURSOR), (".mark", LEAST_OF_A_MARK)
+    ]:
         things = browser.run(f"({THINGS})('{selector}', {KINDS})")
         pictures = held_run.without_and_with(browser, selector)
         shares = browser.run(f"({SHARES})({pictures}, {json.dumps(things)}, {LEAST_CONTRAST})")
@@ -87,8 +94,8 @@ def check_screen(browser):
     return seen
 
 
-with Browser() as browser:
-    held_run.go_live(browser)
+def check_run(browser, query):
+    held_run.go_live(browser, query)
     seen = check_screen(browser)
 
     # It's seen in the air before it has a word to pass in front of.
@@ -104,4 +111,12 @@ with Browser() as browser:
         held_run.roll_until_landed(browser, count)
         seen |= check_screen(browser)
 
-    assert seen == set(KINDS), f"these were never on the screen: {set(KINDS) - seen}"
+    return seen
+
+
+seen = set()
+for query in ["", held_run.CHALLENGE]:
+    with Browser() as browser:
+        seen |= check_run(browser, query)
+
+assert seen == set(KINDS), f"these were never on the screen: {set(KINDS) - seen}"

@@ -20,9 +20,14 @@ READ_PICTURE = """async picture => {
 WRONG_WORD = ".next .word:not(.suggested)"
 RIGHT_WORD = ".next .suggested"
 
+# The rival stumbles on the first line, and gets no further than the fourth.
+CHALLENGE = "?bulletin=33-330359800-indoors-tiny-nasa-soggy"
 
-def go_live(browser):
-    browser.open(first=HELD_CLOCK)
+
+def go_live(browser, query):
+    browser.open(query, first=HELD_CLOCK)
+    if query:
+        browser.wait_until("document.querySelector('.sheet')")
     browser.click("button.primary")
     time.sleep(0.5)
 

@@ -1,7 +1,8 @@
 #!/usr/bin/env -S python3 -B
 """A word's platform is exactly as wide as it looks, in the pixels of a screenshot.
 
-A page test can measure a slab's box, but can't see that it's faint or has a glow.
+A page test can measure a slab's box, but can't see that it's faint or has a glow, or that a rival's
+mark spills onto its line.
 """
 import held_run
 from chromium import Browser
@@ -27,7 +28,7 @@ def check_slabs(browser):
     tops = sorted({slab["top"] for slab in slabs})
     assert targets and len(tops) >= 3
 
-    pictures = held_run.without_and_with(browser, ".line, .read")
+    pictures = held_run.without_and_with(browser, ".line, .read, .mark, .label")
 
     # One row runs above the letters, and one through them. An edge may fall within a pixel.
     for depth in [2, 16]:
@@ -42,8 +43,8 @@ def check_slabs(browser):
                     assert paint >= least, f"a slab is faint at {x}, {top}: {paint}"
 
 
-with Browser() as browser:
-    held_run.go_live(browser)
+def check_run(browser, query):
+    held_run.go_live(browser, query)
 
     # The studio doesn't keep the game's time, so it may be redrawn between two screenshots.
     browser.run("document.querySelector('.studio').style.opacity = 0")
@@ -52,3 +53,8 @@ with Browser() as browser:
         held_run.aim_at(browser, word)
         held_run.roll_until_landed(browser, count)
         check_slabs(browser)
+
+
+for query in ["", held_run.CHALLENGE]:
+    with Browser() as browser:
+        check_run(browser, query)

@@ -47,6 +47,15 @@ spec fn stage_reached(said: [Said]) -> Stage {
   stage_after(before, latest.word.part) else before
 }
 
+// Two bulletins that have the same words agree on the first `count` of them, stumbles and all.
+pub proof fn words_settle_stumbles(a: Bulletin, b: Bulletin, count: Int) {
+  require 0 <= count <= a.said.size == b.said.size
+  require every i, one in a.said { one.word == b.said[i].word }
+  claim a.said[..count] == b.said[..count]
+
+  if count > 0 { words_settle_stumbles(a, b, count - 1) }
+}
+
 pub fn Bulletin.new() -> Bulletin {
   claim result.said.is_empty() and result.stage == :start
 

@@ -4,8 +4,8 @@ import ./cursor { Cursor, Input, pixel }
 import ./grammar { can_continue }
 import ./line { Line, Platform, Span, cell_width }
 import ./ratings { Ratings }
+import ./script { Script, line_of }
 import ./scroll { Scroll, pulling_depth, screen_height }
-import ./writer { Writer }
 
 pub const line_spacing = 84
 pub const slab_height = 32
@@ -44,10 +44,72 @@ spec fn level_of(index: Int) -> Int { (cue_mark_y + (index + 1) * line_spacing) 
 
 pub data Landing { key line_index: Int, platform: Platform, said: Said, viewers_won: Int }
 
+// The streak on reaching a line after these landings. It's 1 after a stumble or a missed line, and
+// each story since has raised it, up to 5.
+pub spec fn streak_at(landings: [Landing], line_index: Int) -> Int {
+  opaque
+
+  claim 1 <= result <= 5
+
+  latest = landings.last() else return 1
+  if latest.said.is_stumble or latest.line_index != line_index - 1 { return 1 }
+  before = streak_at(landings[..landings.size - 1], latest.line_index)
+  if latest.said.word.part == :ending { min(before + 1, 5) } else { before }
+}
+
+// A word that fits wins from 100 viewers, for ten letters, to 1,000, for one, times the streak.
+pub spec fn are_scored(landings: [Landing]) -> Bool {
+  opaque
+
+  every i, landing in landings {
+    worth = if landing.said.is_stumble { 0 } else { 1100 - 100 * landing.said.word.text.size }
+    landing.viewers_won == worth * streak_at(landings[..i], landing.line_index)
+  }
+}
+
+// If she said the same on the same lines, the first `count` landings won the same.
+pub proof fn words_settle_scores(a: [Landing], b: [Landing], count: Int) {
+  require 0 <= count <= a.size == b.size and are_scored(a) and are_scored(b)
+  require every i, one in a { one.said == b[i].said and one.line_index == b[i].line_index }
+  claim every index: Int { streak_at(a[..count], index) == streak_at(b[..count], index) }
+  claim a[..count].sum(one => one.viewers_won) == b[..count].sum(one => one.viewers_won)
+
+  if count > 0 { words_settle_scores(a, b, count - 1) }
+}
+
+// Has her say a word, and scores it. A run and the replay of its link both do so here.
+pub fn read_out(
+  line_index: Int,
+  platform: Platform,
+  edit landings: List<Landing>,
+  edit spoken: Bulletin,
+  edit audience: Ratings,
+) -> Landing {
+  proved require are_scored(landings) and audience.multiplier == streak_at(landings, line_index)
+  claim are_scored(landings) and audience.multiplier == streak_at(landings, line_index + 1)
+  claim audience.viewers == old audience.viewers + result.viewers_won
+  claim landings == old landings + [result] and spoken.said == old spoken.said + [result.said]
+  claim result.line_index == line_index and result.platform == platform
+  claim result.said == Said {
+    word: platform.word,
+    is_stumble: not can_continue(old spoken.stage, platform.word.part),
+  }
+
+  claim result.said.ends_story()
+    == (old spoken.stage == :complete and platform.word.part == :ending)
+
+  spec before = landings
+  said = spoken.say(platform.word)
+  landing = Landing { line_index, platform, said, viewers_won: audience.hear(said) }
+  landings.push(landing)
+  prove landings[..before.size] == before
+  prove every i in 0..before.size { landings[..i] == before[..i] }
+  landing
+}
+
 // `next_index` is the first line that the cursor hasn't yet reached. Those above it are spent.
 pub type Game {
-  pub readonly seed: Int,
-  writer: Writer,
+  pub readonly script: Script,
   pub readonly lines: List<Line>,
   pub readonly cursor: Cursor,
   pub readonly next_index: Int = 0,
@@ -59,6 +121,12 @@ pub type Game {
   // She has said exactly the words that were landed on, in order.
   claim @bulletin.said == @landings.map(landing => landing.said)
   claim every landing in @landings { landing.said.word == landing.platform.word }
+  // The script is the seed's, however it's played.
+  claim every i, written in @lines { line_of(@script.seed, i) == some(written) }
+  claim @script.written == @lines.size
+  // The audience is what those landings, and the lines that were missed between them, have earned.
+  claim are_scored(@landings) and @ratings.viewers == @landings.sum(landing => landing.viewers_won)
+  claim @ratings.multiplier == streak_at(@landings, @next_index)
   // There's always a next line.
   claim 0 <= @next_index < @lines.size
   // The cursor hasn't slipped past that line, and those below it are written.
@@ -93,12 +161,12 @@ pub type Game {
 const lines_ahead = screen_height / line_spacing + 2
 
 pub fn Game.new(seed: Int) -> Game {
-  claim result.landings.is_empty() and not result.is_over()
+  claim result.script.seed == seed and result.landings.is_empty() and not result.is_over()
 
-  var script = Writer(seed), lines = List<Line>()
-  for _ in 0..lines_ahead { lines.push(script.next_line()) }
+  var fresh = Script(seed), lines = List<Line>()
+  for _ in 0..lines_ahead { lines.push(fresh.next_line()) }
   start = Cursor { x: cue_mark.middle() * pixel, y: cue_mark_y * pixel, footing: cue_mark }
-  Game { seed, writer: script, lines, cursor: start }
+  Game { script: fresh, lines, cursor: start }
 }
 
 // How far the cursor's feet are below the top of the screen, in pixels.
@@ -115,6 +183,7 @@ pub fn Game.is_over(self) -> Bool {
 pub fn Game.step(edit self, input: Input) -> Landing? {
   claim if old @is_over() { identical(self, old self) }
   claim @scroll.speed >= old @scroll.speed
+  claim @script.seed == old @script.seed
 
   // A line never changes once it's written.
   claim every i, written in old @lines { @lines[i] == written }
@@ -182,31 +251,26 @@ pub fn Game.step(edit self, input: Input) -> Landing? {
   if @cursor.y < line_y(index) * pixel { return none }
   touched = @lines[index].platforms.first_where(platform => @cursor.is_over(platform.span()))
   @next_index += 1
-  @lines.push(@writer.next_line())
+  @lines.push(@script.next_line())
   if touched is none { @ratings.break_streak() }
-  @land(index, try touched)
+  landing = read_out(index, try touched, edit @landings, edit @bulletin, edit @ratings)
+  @land(landing)
+  landing
 }
 
-fn Game.land(edit self, line_index: Int, platform: Platform) -> Landing {
-  proved require @cursor.y >= level_of(line_index)
-  proved require 0 <= line_index == @next_index - 1 and @lines[line_index].platforms.has(platform)
-  proved require every landing in @landings { landing.line_index < line_index }
-  proved require is_above(@cursor.x, platform)
-  claim result.platform == platform
+fn Game.land(edit self, landing: Landing) {
+  proved require @landings.last() == some(landing) and landing.line_index == @next_index - 1
+  proved require @cursor.y >= level_of(landing.line_index) and is_above(@cursor.x, landing.platform)
   claim @scroll.breath_left
-    == if old @bulletin.stage == :complete and platform.word.part == :ending {
+    == if landing.said.ends_story() {
       max(old @scroll.breath_left, scroll.breath_ms)
     } else {
       old @scroll.breath_left
     }
 
-  @cursor.land(platform.span(), line_y(line_index) * pixel)
-  said = @bulletin.say(platform.word)
-  if said.is_stumble { @scroll.speed_up() }
-  if said.ends_story() { @scroll.take_breath() }
-  landing = Landing { line_index, platform, said, viewers_won: @ratings.hear(said) }
-  @landings.push(landing)
-  landing
+  @cursor.land(landing.platform.span(), line_y(landing.line_index) * pixel)
+  if landing.said.is_stumble { @scroll.speed_up() }
+  if landing.said.ends_story() { @scroll.take_breath() }
 }
 
 // Whatever the player has done so far, they're never forced to stumble.

@@ -40,7 +40,8 @@ fn fall_through(edit run: Game) {
 pub fn play_route(seed: Int, route: Str) -> Game {
   var run = Game(seed)
   for text in route.words() {
-    if run.lines[run.next_index].platforms.first_where(each => each.word.text == text) is some(found) {
+    if run.lines[run.next_index].platforms.first_where(each => each.word.text == text)
+        is some(found) {
       expect jump_to(edit run, found.span().middle())?.said.word.text == text
     } else {
       expect text == "_"
@@ -63,6 +64,7 @@ pub fn play_moves(seed: Int, moves: [u8]) -> Game {
     choices = run.lines[run.next_index].platforms.filter(platform => {
       can_continue(run.bulletin.stage, platform.word.part) == (move % 16 != 2)
     })
+
     ending = choices.first_where(platform => platform.word.part == :ending)
     _ = jump_to(edit run, (ending else choices[Int(move) % choices.size]).span().middle())
   }
@@ -74,7 +76,9 @@ pub fn play_moves(seed: Int, moves: [u8]) -> Game {
 pub fn link_of_size(words: Int) -> Text {
   var script = writer.Writer(cactus_seed), spoken = Bulletin(), picks = List<recording.Pick>()
   for line_index in 0..words {
-    fitting = script.next_line().platforms.map(each => each.word).filter(word => can_continue(spoken.stage, word.part))
+    fitting = script.next_line().platforms
+      .map(each => each.word)
+      .filter(word => can_continue(spoken.stage, word.part))
     word = fitting.first_where(each => each.part == :ending) else fitting[0]
     _ = spoken.say(word)
     picks.push(recording.Pick { line_index, word })

@@ -29,13 +29,20 @@ fn slug(word: Word) -> Text {
   word.text.bytes.filter(byte => byte is 'A'..='Z').utf8_lossy().lower_ascii()
 }
 
-pub fn encode(link: Link) -> Text {
-  rest = match link {
+pub fn encode(link: Link) -> Text { with_size(contents_of(link)) }
+
+fn contents_of(link: Link) -> Text {
+  match link {
     :words(spoken) => spoken.said.map(said => slug(said.word)).join("-")
     :challenge(recorded) => "{recorded.seed}-{write_picks(recorded.picks())}"
   }
+}
 
-  "{rest.size}-{rest}"
+fn with_size(rest: Str) -> Text { "{rest.size}-{rest}" }
+
+fn without_size(text: Str) -> Str? {
+  (size, some(rest)) = text.cut('-') else return none
+  if size.to_int() == rest.size { rest } else { none }
 }
 
 fn write_picks(picks: [Pick]) -> Text {
@@ -51,10 +58,10 @@ fn write_picks(picks: [Pick]) -> Text {
 }
 
 pub fn decode(text: Str) -> Link? {
+  if text.is_empty() { return none }
   if not starts_with_digit(text) { return :words(try read_slugs(text)) }
 
-  (size, some(rest)) = text.cut('-') else return none
-  if size.to_int() != rest.size { return none }
+  rest = try without_size(text)
   if not starts_with_digit(rest) { return :words(try read_slugs(rest)) }
 
   (seed, some(picks)) = rest.cut('-') else return none
@@ -96,4 +103,13 @@ fn read_picks(text: Str) -> List<Pick>? {
 pub proof fn refuses_every_cut(link: Link, left: Str) {
   spec whole = encode(link)
   claim if left.size < whole.size and left.bytes.is_prefix_of(whole.bytes) { decode(left) is none }
+
+  misses_its_size(contents_of(link), left)
+}
+
+proof fn misses_its_size(rest: Str, left: Str) {
+  spec whole = with_size(rest)
+  claim if 0 < left.size < whole.size and left.bytes.is_prefix_of(whole.bytes) {
+    starts_with_digit(left) and without_size(left) is none
+  }
 }

@@ -26,10 +26,10 @@ test "a replay takes one word at most from each line, in order, and only a word 
 }
 
 test "a replay reaches as far as a run could, and no further" {
-  var script = Writer(1)
-  for _ in 0..most_lines - 1 { _ = script.next_line() }
-  last = Pick { line_index: most_lines - 1, word: script.next_line().platforms[0].word }
-  beyond = Pick { line_index: most_lines, word: script.next_line().platforms[0].word }
+  var lines = Script(1)
+  for _ in 0..most_lines - 1 { _ = lines.next_line() }
+  last = Pick { line_index: most_lines - 1, word: lines.next_line().platforms[0].word }
+  beyond = Pick { line_index: most_lines, word: lines.next_line().platforms[0].word }
   expect replay(1, [last]) is not none and replay(1, [beyond]) is none
 }
 

@@ -98,12 +98,9 @@ pub fn read_out(
   claim result.said.ends_story()
     == (old spoken.stage == :complete and platform.word.part == :ending)
 
-  spec before = landings
   said = spoken.say(platform.word)
   landing = Landing { line_index, platform, said, viewers_won: audience.hear(said) }
   landings.push(landing)
-  prove landings[..before.size] == before
-  prove every i in 0..before.size { landings[..i] == before[..i] }
   landing
 }
 

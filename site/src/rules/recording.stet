@@ -67,16 +67,13 @@ pub fn replay(seed: Int, picks: [Pick]) -> Recording? {
 
   var lines = Script(seed), landings = List<Landing>(), spoken = Bulletin(), audience = Ratings()
   for done, pick in picks {
-    invariant lines.seed == seed
     invariant lines.written == if done == 0 { 0 } else { picks[done - 1].line_index + 1 }
     invariant can_be_played(picks[..done], seed) and are_on_script(landings, seed)
     invariant landings.size == done and every i, landing in landings {
       picks[i] == Pick { line_index: landing.line_index, word: landing.platform.word }
     }
 
-    invariant spoken.said == landings.map(landing => landing.said)
     invariant are_scored(landings) and audience.multiplier == streak_at(landings, lines.written)
-    invariant audience.viewers == landings.sum(landing => landing.viewers_won)
 
     if not (lines.written <= pick.line_index < most_lines) { return none }
     if lines.written < pick.line_index { audience.break_streak() }

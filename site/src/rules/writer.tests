@@ -1,5 +1,6 @@
 import codec
 import sha256 { sha256 }
+import ./helpers { cactus_seed }
 
 fn write(seed: Int, count: Int) -> List<Line> {
   var writer = Writer(seed), lines = List<Line>()
@@ -86,4 +87,21 @@ fn digest_of(lines: [Line]) -> Text {
 test "each seed gives the script that it always has" {
   expect digest_of(thousand_scripts()) == "6c8f1adf3c81b9a5"
   expect digest_of(write(999_999_999, 20_000)) == "73e9269e675a55af"
+}
+
+test "the script that the challenge tests use has these first ten lines" {
+  lines =
+    write(cactus_seed, 10).map(written => words_of([written]).map(word => word.text).join(" "))
+  expect lines.join("\n") == """
+    BIGFOOT OUTWITS CACTUS ZEUS INDOORS.
+    CRAB BANS FOREVER. TINY TEXAS
+    BECOMES ONLINE. WIZARD BETRAYS NASA
+    SOGGY NEWSFLASH: BATHTUB UNVEILS BUT
+    SADLY, MAYBE? SNAIL SWALLOWS
+    BACKWARDS. OUR SUES MAYOR NO
+    SPARE FRANCE INSIDE STARTLES SOCK
+    DENTIST OVERNIGHT. OUSTS DEFEATS
+    MY ANOTHER DEFIES ON CLOWN
+    ABOLISHES SLOWLY. THE SCIENTIST
+    """
 }

@@ -37,13 +37,14 @@ A, S and D go by their position on the keyboard, and P and M by their letter.
 - When a run ends, its bulletin goes into the address, so a reload opens it as a link would. Going live again discards it, and a run that's under way isn't kept.
 - A link, whether it's copied or in the address, gives its whole bulletin or none. It begins with how long it is, so one that's cut short shows the title card and a notice that it's damaged.
 - Older links, such as `?bulletin=19-pig-weds-nasa-again` and `?bulletin=pig-weds-nasa-again`, have only words. They open and copy on with no challenge, and "–" for each gauge. A cut in one that has no number can go unnoticed.
+- A transcript or the help that doesn't fit says "More below", until it's scrolled to its end.
 - The browser keeps your largest audience, and whether the sound is on. Her voice is the browser's own, and where there's none, her words are still shown.
 
 ## Challenges
 
 A finished run's link is a challenge. It shows that run's bulletin and audience, and a button such as "Beat 4,800 viewers", which starts a run on the same script. It has no figure for the streak or the speed.
 
-- A link names its script, its words and the lines that were missed, and the audience is worked out from those. One whose words aren't on their lines is damaged. Nothing shows that a link was played, so someone could make up a run that they never played.
+- A link names its script, its words and the lines that were missed, as in `?bulletin=25-330359800-cactus-bans1but`, and the audience is worked out from those. One whose words aren't on their lines is damaged. So is one that goes past line 20,000, which no run can reach, so that an edited link can't hang the page. Nothing shows that a link was played, so someone could make up a run that they never played.
 - The rival's word on each line has a blue diamond above it, or a cross if it was a stumble, and a label by their last word says that they got no further. Once you've passed a line, their word stays there in blue, with no slab.
 - The audience to beat and your lead are shown until the result is. Your lead is your viewers, less those that the rival had won on the lines that you've reached, whether you landed on them or missed them.
 - The result compares the final audiences. The rival's bulletin is below yours, and the tally and the buttons that play back and copy are of your run alone. So your link challenges them back.
@@ -58,9 +59,17 @@ The proofs are about the rules in site/src/rules, and stop where the page begins
 - Proved: a run starts with no words, each landing adds that platform's word, and nothing else adds, removes or moves one. Each word came from a line that the cursor has reached, and no line gives two. The text to copy is just those words, in order, with one space or line break between each and the next.
 - Only tested: that the line breaks come after the stories, and that the page shows, speaks, copies and links those words, lets them be copied by hand, and keeps them through a reload. The longest run that's tested on the page has fifty words.
 
-**A link shows exactly the words that were landed on, in order, or no bulletin at all.**
-- Proved: however much is cut off the end of a bulletin in a new link, what's left is refused.
-- Only tested: that a whole link gives back its words and stumbles, that it ends in a letter or a digit, that the page shows the notice for one that's refused, and that an older link still opens with each word that it could have.
+**A link shows exactly the words that were landed on, in order, and the audience that they won, or no bulletin at all.**
+- Proved: however much is cut off the end of a bulletin in a link that gives its size, what's left is refused. A challenge has only words that are on their lines, one from a line at most, and its audience is what those landings and missed lines earn. A run's audience is too. Any such words in the first 20,000 lines are accepted, and a run and a challenge with the same seed, words and lines have the same stumbles and audience.
+- Only tested: that a whole link's text gives back its seed, words and lines, that it ends in a letter or a digit, that 150 words leave room for the site's address in 2,000 characters, that the page shows the notice for one that's refused, and that an older link still opens with each word that it could have. That no run reaches line 20,000 is tested with a cursor that only falls. A script times eight edited links, of up to 60,000 characters, and wants each to open or be refused within a second.
+
+**A challenge has exactly the script that its run was played on.**
+- Proved: each line of a run, with its words and their places, depends only on the seed and the line's number, however the run is played.
+- Only tested: that the page starts a challenge with its link's seed, and that a seed's script stays the same from one version to the next. For that, a test holds a digest of a thousand scripts' first sixty lines, and of one script's first 20,000.
+
+**The rival changes nothing in your run.** The rules of a run have no way to see a rival, and are given only the seed.
+- Proved: the result is the difference between the final audiences. The lead counts none of the rival's viewers before their first word's line, all of them from their last word's, and never more than that.
+- Only tested: the lead in between, and that on the page the same play gives the same green words, transcript, audience and link with a rival as without. So are the marks and the label: that they're by the right words, touch no word, leave its slab's paint as it was, and that a mark is no wider than its word.
 
 **Every new line offers at least one word that can continue the sentence, and no word twice.** A line is on screen long before anyone knows what you'll land on above it, so each has a word for every stage that a sentence can be at. It needn't have one that lets the sentence finish.
 - Proved: every line has such words, has no word twice, is written before it comes on screen, and never changes. So after any landings, stumbles and misses, the next line has a word that the grammar's table accepts, and one that it refuses. Its words lie within the screen's width, and too far apart for the cursor to overlap two.
@@ -71,18 +80,20 @@ The proofs are about the rules in site/src/rules, and stop where the page begins
 - Only tested, in Chromium: that each slab and its letters are drawn at that place and width, before and after a landing, and that the cursor is drawn where it is and as wide as it lands. The tests also feel for the edges of the paint, so they'd notice an outline, a round corner or a clip. A script reads a screenshot's pixels at one window size, and would notice a slab that's faint or has a glow.
 
 **The words and the cursor can be seen.**
-- Only tested, by a script that reads screenshots at one window size, through a run's first three landings: each letter on the screen, and the cursor, has a contrast of at least 3 to 1 with what's behind it. That covers the next line, its green slabs, later lines and the words that have been landed on. It doesn't follow them up into the top edge's glow.
+- Only tested, by a script that reads screenshots at one window size, through the first three landings of a run and of a challenge: each letter on the screen, the cursor and each mark has a contrast of at least 3 to 1 with what's behind it. That covers the next line, its green slabs, later lines, the words that have been landed on, and the rival's words and label. It doesn't follow them up into the top edge's glow.
 
 **The scroll.**
 - Proved: she stumbles on just the words that the grammar's table refuses after those that she has said, each stumble speeds the scroll up, and its speed never drops. A breath follows each finished story, and no other word. The script rises except during a breath, when only a low cursor can move it. Only the top edge ends a run, and the cursor never drops below the screen.
 - Only tested: the speeds, that the script rises no faster than them unless it's pulled, that the cursor answers the controls at all, that a breath lasts 0.7 s, that the pace is the same from ten frames a second up, and that a stall plays a tenth of a second at most.
 
-The controls, the pause, the scores and the layout are only tested, the layout in windows from 320 by 256 up, of which the shortest scroll. So is the dialog for a refused clipboard, with a stand-in that refuses, though it's proved that the real clipboard is asked and its answer passed on. The test of leaving the window does so by tabbing out of the page. The tests check what's sent to the speakers, and a script measures that the jingles sound and can be stopped, but nobody has listened to them or to her voice.
+The controls, the pause, the record, the figures that the page shows and the layout are only tested, the layout in windows from 320 by 256 up, of which the shortest scroll. So is the dialog for a refused clipboard, with a stand-in that refuses, though it's proved that the real clipboard is asked and its answer passed on. The test of leaving the window does so by tabbing out of the page. The tests check what's sent to the speakers, and a script measures that the jingles sound and can be stopped, but nobody has listened to them or to her voice.
 
 One rule is checked as the words are read in, when the page is built: a word has one to ten ASCII characters, and no spaces.
 
 ## The code
 
-site/src/rules has the rules, with no vars or views: begin at game.stet. In site/src, show.stet has the page's state and its frame loop, prompter.stet draws the game, and studio.stet draws the broadcast. To add words, edit rules/lexicon.stet. A word that's taken out goes in `withdrawn` there, so that links to it still open.
+site/src/rules has the rules, with no vars or views: begin at game.stet. In site/src, show.stet has the page's state and its frame loop, prompter.stet draws the game, and studio.stet draws the broadcast. rules/link.stet writes and reads links, and rules/recording.stet works out a rival's run from one.
 
-The page uses Stet's look, icons, dialog, toasts, tooltips and shortcuts. Two things do without a part that might have fitted. The steering keys don't go through shortcuts, which doesn't report when a key is let go. The cards and the transcript aren't dialogs, which would shut off the studio and the toolbar while she reads a bulletin back.
+The words are in rules/lexicon.stet. Any change to them, or to rules/writer.stet, changes the scripts that people's links name, and fails the test of the digests. So give the new scripts' links a form of their own, and keep today's words and writer for today's form. A word that's taken out also goes in `withdrawn`, so that older links to it still open.
+
+The page uses Stet's look, icons, dialog, toasts, tooltips and shortcuts. Three things do without a part that might have fitted. The steering keys don't go through shortcuts, which doesn't report when a key is let go. The cards and the transcript aren't dialogs, which would shut off the studio and the toolbar while she reads a bulletin back. A result's two bulletins aren't in tabs, which would take a row from a small sheet, and could leave the rival's showing above buttons that copy yours.

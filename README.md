@@ -29,6 +29,7 @@ A, S and D go by their position on the keyboard, and P and M by their letter.
 
 - The grammar is that of headlines: who, does what, to whom, and a word such as AGAIN. that ends the sentence. It's written out at the top of [grammar.stet](site/src/rules/grammar.stet). It's narrower than English, so a noun can't follow a noun, and each word has one part of speech.
 - GIANT, ROGUE, ROYAL, SENIOR, RUNAWAY and BELOVED read as nouns too, so the prompter never offers them. A link may still have them, and there they're adjectives.
+- Going live deals the second edition of the words, which has sixteen more than the first, such as FLAMINGO and SIDEWAYS., and no TODDLER.
 - The words that fit are green until you've finished your first story.
 - A stumble goes into the transcript, and the sentence carries on from before it. Her "er" isn't a word that was landed on, so it's left out.
 - Each line gives one word at most. Fall through a gap, and it gives none.
@@ -37,6 +38,7 @@ A, S and D go by their position on the keyboard, and P and M by their letter.
 - When a run ends, its bulletin goes into the address, so a reload opens it as a link would. Going live again discards it, and a run that's under way isn't kept.
 - A link, whether it's copied or in the address, gives its whole bulletin or none. It begins with how long it is, so one that's cut short shows the title card and a notice that it's damaged.
 - Older links, such as `?bulletin=19-pig-weds-nasa-again` and `?bulletin=pig-weds-nasa-again`, have only words. They open and copy on with no challenge, and "–" for each gauge. A cut in one that has no number can go unnoticed.
+- A copy is confirmed for two seconds just above the transcript's buttons, and covers none of them. Starting a run takes the notice away.
 - A transcript or the help that doesn't fit says "More below", until it's scrolled to its end.
 - The browser keeps your largest audience, and whether the sound is on. Her voice is the browser's own, and where there's none, her words are still shown.
 
@@ -45,10 +47,11 @@ A, S and D go by their position on the keyboard, and P and M by their letter.
 A finished run's link is a challenge. It shows that run's bulletin and audience, and a button such as "Beat 4,800 viewers", which starts a run on the same script. It has no figure for the streak or the speed.
 
 - A link names its script, its words and the lines that were missed, as in `?bulletin=25-330359800-cactus-bans1but`, and the audience is worked out from those. One whose words aren't on their lines is damaged. So is one that goes past line 20,000, which no run can reach, so that an edited link can't hang the page. Nothing shows that a link was played, so someone could make up a run that they never played.
+- A script of the second edition has `v2` after its number. A link with no such mark names one of the first, and keeps its words and its audience. Its challenge has exactly the script that the rival played, so it may offer TODDLER, and has none of the new words. The same goes for "Try again", and for the link that challenges them back.
 - The rival's word on each line has a blue diamond above it, or a cross if it was a stumble, and a label by their last word says that they got no further. Once you've passed a line, their word stays there in blue, with no slab.
 - The audience to beat and your lead are shown until the result is. Your lead is your viewers, less those that the rival had won on the lines that you've reached, whether you landed on them or missed them.
 - The result compares the final audiences. The rival's bulletin is below yours, and the tally and the buttons that play back and copy are of your run alone. So your link challenges them back.
-- "Try again" plays the same script against the same rival. "Go live again" and "Make your own" deal a fresh script, with no rival.
+- "Try again" plays the same script against the same rival. "Go live again" and "Make your own" deal a fresh script of the second edition, with no rival.
 - During a challenge the address has the rival's link, which changes to yours if your run ends with a word. A challenge can set your record, but a rival's audience never does.
 
 ## The rules that it keeps

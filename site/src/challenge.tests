@@ -68,6 +68,27 @@ test "an older link has no figures and no challenge, and neither has the one tha
   }
 }
 
+// This was sent while going live still dealt TODDLER.
+test "a challenge with TODDLER keeps its bulletin, its audience and its script, and so does the reply" {
+  set_time_limit(2m)
+  sent = "/?bulletin=35-808-scientist-kidnaps-toddler-twice"
+  tab = open_tab(sent)
+  expect tab.texts(css(".stories p")) == ["SCIENTIST KIDNAPS TODDLER TWICE."]
+  expect tab.texts(css(".inset text")) == ["🔬", "👶"] and copy_link(tab) == sent
+
+  for button in ["Beat 1,500 viewers", "Try again"] {
+    press(tab, button)
+    expect tab.address() == sent
+    follow(tab, "DAMP TEXAS REPLACES")
+    expect tab.texts(css(".passed text")) == ["SCIENTIST", "KIDNAPS", "TODDLER"]
+    finish(tab)
+  }
+
+  reply = copy_link(tab)
+  expect reply == "/?bulletin=23-808-damp-texas-replaces"
+  expect open_tab(reply, browser: "friend").is_visible("Beat 1,600 viewers")
+}
+
 // Each word of the lines to come, and where it is.
 fn script_of(tab: BrowserTab) -> List<Text> {
   var placed = List<Text>()

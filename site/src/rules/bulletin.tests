@@ -9,6 +9,14 @@ test "a stumble is kept, and the sentence carries on from before it" {
   expect spoken.stumbles() == 2 and spoken.finished_stories() == 1
 }
 
+test "the second edition's words follow the same grammar" {
+  story = bulletin_of("A SQUEAKY ZOMBIE CONFUSES MOULDY CLEOPATRA SIDEWAYS.")
+  expect story.stumbles() == 0 and story.finished_stories() == 1
+
+  spoken = bulletin_of(each("SLOTH FLAMINGO", "THE GODZILLA", "KANGAROO OUTRUNS LOUDLY."))
+  expect spoken.stumbles() == 1 and spoken.said.last()?.is_stumble == true
+}
+
 test "each story has a line, even one that was cut off" {
   spoken = bulletin_of("PIG WEDS NASA TWICE. SADLY, MY")
   expect spoken.transcript() == "PIG WEDS NASA TWICE.\nSADLY, MY"

@@ -4,8 +4,13 @@
 // just one part of speech. Nouns are singular, verbs take an object, and no noun or adjective
 // begins with a vowel, so that "A" suits them all. No adjective should read as a noun.
 //
-// Any change to these lists, even to their order, changes the scripts that links name.
+// Any change to an edition's words, even to their order, changes the scripts that links name. So
+// words come and go only in a new edition.
 import ./grammar { Part }
+
+pub type Edition = first | second
+
+pub const latest_edition = Edition.second
 
 pub const longest_word = 10
 
@@ -57,7 +62,7 @@ const endings = """
   ALREADY! MAYBE?
   """
 
-table entries(part: Part) -> Str {
+table first_entries(part: Part) -> Str {
   :opener      => openers
   :determiner  => determiners
   :adjective   => adjectives
@@ -69,9 +74,28 @@ table entries(part: Part) -> Str {
   :ending      => endings
 }
 
-pub const words: List<Word> = read_entries()
+table added_in_second(part: Part) -> Str {
+  :adjective   => "SQUEAKY MOULDY"
+  :noun        => "FLAMINGO=🦩 SLOTH=🦥 KANGAROO=🦘 MERMAID=🧜 ZOMBIE=🧟 DOUGHNUT=🍩"
+  :proper_name => "CLEOPATRA=👑 GODZILLA=🦖"
+  :verb        => "JUGGLES CONFUSES MARINATES OUTRUNS"
+  :ending      => "LOUDLY. SIDEWAYS."
+  else         => ""
+}
 
-fn read_entries() -> List<Word> {
+const first_words = read_entries(first_entries)
+const second_additions = read_entries(added_in_second)
+const second_words = first_words.filter(word => word.text != "TODDLER") + second_additions
+
+pub table words_in(edition: Edition) -> [Word] {
+  :first  => first_words
+  :second => second_words
+}
+
+// These are the words of all the editions.
+pub const words: List<Word> = first_words + second_additions
+
+fn read_entries(entries: fn(Part) -> Str) -> List<Word> {
   var found = List<Word>()
   for part in Part.all {
     for entry in entries(part).words() {
@@ -83,7 +107,7 @@ fn read_entries() -> List<Word> {
   found
 }
 
-// These read as nouns too, so they're never dealt. Links that people have sent still have them.
+// These read as nouns too, so no edition has them. Links that people have sent still have them.
 pub const withdrawn: List<Word> = [
   Word { text: "GIANT", part: :adjective },
   Word { text: "ROGUE", part: :adjective },

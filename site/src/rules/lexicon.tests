@@ -6,8 +6,25 @@ test "no spelling is listed twice, so a word always has the same part of speech"
   expect Set.of(words.map(word => word.text)).size == words.size
 }
 
-test "every part of speech has several words" {
-  for part in Part.all { expect words.count(word => word.part == part) >= 8 }
+test "every part of speech has several words, in each edition" {
+  edition = each(Edition.first, Edition.second)
+  for part in Part.all {
+    expect words_in(edition).count(word => word.part == part) >= 8
+  }
+}
+
+test "the second edition gains sixteen words and loses one" {
+  (before, after) = (words_in(:first), words_in(:second))
+  gained = after.filter(word => not before.has(word))
+  expect gained.map(word => "{word.part.name} {word.text}{word.picture}") == [
+    "adjective SQUEAKY", "adjective MOULDY",
+    "noun FLAMINGO🦩", "noun SLOTH🦥", "noun KANGAROO🦘", "noun MERMAID🧜", "noun ZOMBIE🧟",
+    "noun DOUGHNUT🍩",
+    "proper_name CLEOPATRA👑", "proper_name GODZILLA🦖",
+    "verb JUGGLES", "verb CONFUSES", "verb MARINATES", "verb OUTRUNS",
+    "ending LOUDLY.", "ending SIDEWAYS.",
+  ]
+  expect before.filter(word => not after.has(word)).map(word => word.text) == ["TODDLER"]
 }
 
 test "each byte of a word is one capital or mark, so its size is its width in cells" {

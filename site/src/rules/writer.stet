@@ -57,7 +57,7 @@ fn Writer.deal(edit self, parts: [Part], on_line: [Word]) -> Word {
 
   part = parts[@rng.below(parts.size)]
   if @find_next(part, on_line) is none {
-    var refill = lexicon.words.filter(word => word.part == part)
+    var refill = lexicon.words_in(:first).filter(word => word.part == part)
     @rng.shuffle(edit refill)
     @bag.append(refill)
   }

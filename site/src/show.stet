@@ -9,6 +9,7 @@ import ./rules/cursor { pixel }
 import ./rules/game { Game }
 import ./rules/link { Link }
 import ./rules/recording { Recording }
+import ./rules/writer { Seed }
 
 pub type Phase = standing_by | on_air | paused | cut_off | off_air
 
@@ -50,7 +51,7 @@ task open_link {
 // What a link to the bulletin on the sheet carries.
 pub fn link_text() -> Text { link.encode(@received else :challenge(Recording.of(@run))) }
 
-fn new_run() -> Game { Game(Random.below(1_000_000_000)) }
+fn new_run() -> Game { Game(Seed { edition: :first, number: Random.below(1_000_000_000) }) }
 
 pub fn go_live() {
   if @phase == :off_air { reset(none) }

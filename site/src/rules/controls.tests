@@ -1,4 +1,6 @@
 import ./game { line_y }
+import ./helpers { latest }
+import ./writer { Seed }
 
 fn play(edit run: Game, edit player: Controls, ms: Int) {
   for _ in 0..ms { _ = run.step(player.next_input(run)) }
@@ -13,7 +15,7 @@ fn click(run: Game, edit player: Controls, line_index: Int, position: Int) -> Te
 
 fn words_said(run: Game) -> List<Text> { run.bulletin.said.map(said => "{said.word.text}") }
 
-test "a route of clicks is followed, whenever each one is made" (seed: Int, delay: u8) {
+test "a route of clicks is followed, whenever each one is made" (seed: Seed, delay: u8) {
   var run = Game(seed), player = Controls(), clicked = List<Text>()
   for line_index, position in [2, 0, 2, 1] {
     clicked.push(click(run, edit player, line_index, position))
@@ -25,7 +27,7 @@ test "a route of clicks is followed, whenever each one is made" (seed: Int, dela
 }
 
 // A cursor that has missed a line has no jump to help it, and is already falling at full speed.
-test "after a miss, either end of the next line is still within reach" (seed: Int) {
+test "after a miss, either end of the next line is still within reach" (seed: Seed) {
   var run = Game(seed), player = Controls()
   is_leftward = each(true, false)
   (missed, below) = (copy run.lines[0].platforms, copy run.lines[1].platforms)
@@ -42,7 +44,7 @@ test "after a miss, either end of the next line is still within reach" (seed: In
 }
 
 test "a click further down waits for the line above it" {
-  var run = Game(1), player = Controls()
+  var run = Game(latest(1)), player = Controls()
   second = click(run, edit player, 1, 0)
   play(edit run, edit player, 1000)
   expect words_said(run) == []
@@ -52,7 +54,7 @@ test "a click further down waits for the line above it" {
 }
 
 test "a second click on a line replaces the first, and one on a spent line does nothing" {
-  var run = Game(1), player = Controls()
+  var run = Game(latest(1)), player = Controls()
   _ = click(run, edit player, 0, 0)
   chosen = click(run, edit player, 0, 2)
   play(edit run, edit player, 2000)
@@ -62,7 +64,7 @@ test "a second click on a line replaces the first, and one on a spent line does 
 }
 
 test "a jump that's asked for in mid-air is forgotten" {
-  var run = Game(1), player = Controls()
+  var run = Game(latest(1)), player = Controls()
   _ = click(run, edit player, 0, 0)
   play(edit run, edit player, 200)
   player.jump()
@@ -71,7 +73,7 @@ test "a jump that's asked for in mid-air is forgotten" {
 }
 
 test "the later of two held keys wins, until it's let go" {
-  run = Game(1)
+  run = Game(latest(1))
   var player = Controls()
   player.hold(:left)
   player.hold(:right)
@@ -83,7 +85,7 @@ test "the later of two held keys wins, until it's let go" {
 }
 
 test "a key takes over from a click" {
-  run = Game(1)
+  run = Game(latest(1))
   var player = Controls()
   _ = click(run, edit player, 0, 0)
   player.hold(:right)
@@ -91,7 +93,7 @@ test "a key takes over from a click" {
 }
 
 test "a held key builds up to full speed, and its repeats don't start it again" {
-  run = Game(1)
+  run = Game(latest(1))
   var player = Controls()
   for ms in 1..=130 {
     player.hold(:right)

@@ -6,6 +6,7 @@ import ./line { Line, Platform, Span, cell_width }
 import ./ratings { Ratings }
 import ./script { Script, line_of }
 import ./scroll { Scroll, pulling_depth, screen_height }
+import ./writer { Seed }
 
 pub const line_spacing = 84
 pub const slab_height = 32
@@ -157,7 +158,7 @@ pub type Game {
 // This many lines below the cursor are enough to fill the screen.
 const lines_ahead = screen_height / line_spacing + 2
 
-pub fn Game.new(seed: Int) -> Game {
+pub fn Game.new(seed: Seed) -> Game {
   claim result.script.seed == seed and result.landings.is_empty() and not result.is_over()
 
   var fresh = Script(seed), lines = List<Line>()

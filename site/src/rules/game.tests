@@ -1,4 +1,5 @@
-import ./helpers { jump_to }
+import ./helpers { jump_to, latest }
+import ./lexicon { Edition }
 
 fn idle(edit game: Game, ms: Int) {
   for _ in 0..ms { _ = game.step(Input {}) }
@@ -12,14 +13,14 @@ fn next_platform(game: Game, fits: Bool) -> Platform {
 
 test "a player who does nothing is carried off the top, and nothing is said" {
   // After 2 s of rest come 2 s each at 26, 27, 28 and 29 pixels a second, and then 20 pixels at 30.
-  var game = Game(1)
+  var game = Game(latest(1))
   idle(edit game, 10_660)
   expect not game.is_over()
   idle(edit game, 20)
   expect game.is_over() and game.bulletin.transcript() == ""
 }
 
-test "the transcript is the words landed on, right or wrong" (seed: Int, choices: [Bool; 8]) {
+test "the transcript is the words landed on, right or wrong" (seed: Seed, choices: [Bool; 8]) {
   var game = Game(seed), expected = List<Text>()
   for fits in choices {
     platform = next_platform(game, fits)
@@ -31,13 +32,13 @@ test "the transcript is the words landed on, right or wrong" (seed: Int, choices
 }
 
 test "a word is said once, however long the cursor stands on it" {
-  var game = Game(1)
+  var game = Game(latest(1))
   _ = jump_to(edit game, next_platform(game, true).span().middle())
   idle(edit game, 3000)
   expect game.bulletin.said.size == 1
 }
 
-test "one pixel over a word is a landing, and one more is a miss" (seed: Int) {
+test "one pixel over a word is a landing, and one more is a miss" (seed: Seed) {
   span = Game(seed).lines[0].platforms[1].span()
   for (x, lands) in [
     (span.left - 6, false),
@@ -51,7 +52,7 @@ test "one pixel over a word is a landing, and one more is a miss" (seed: Int) {
   }
 }
 
-test "the cursor stays on a word until its last pixel leaves it, at either end" (seed: Int) {
+test "the cursor stays on a word until its last pixel leaves it, at either end" (seed: Seed) {
   platform = Game(seed).lines[0].platforms[1]
   left = platform.column * 16
   for (edge, stride) in [(left - 6, -100), (left + platform.word.text.size * 16 + 6, 100)] {
@@ -62,7 +63,7 @@ test "the cursor stays on a word until its last pixel leaves it, at either end" 
   }
 }
 
-test "the far end of each line can be reached from the near end of the one above" (seed: Int) {
+test "the far end of each line can be reached from the near end of the one above" (seed: Seed) {
   var game = Game(seed)
   for i in 0..4 {
     platforms = copy game.lines[i].platforms
@@ -74,7 +75,7 @@ test "the far end of each line can be reached from the near end of the one above
 
 test "a stumble speeds the scroll up, and a word that fits doesn't" {
   fits = each(true, false)
-  var game = Game(1)
+  var game = Game(latest(1))
   _ = jump_to(edit game, next_platform(game, fits).span().middle())
   expect game.scroll.speed == if fits { 25 } else { 30 }
 }
@@ -95,7 +96,8 @@ fn rest_after(edit game: Game, platform: Platform) -> Int {
 }
 
 test "the script rests for 0.7 s after each story, and after no other word, even a wrong ending" {
-  var game = Game(each(1, 2, 3))
+  edition = each(Edition.first, Edition.second)
+  var game = Game(Seed { edition, number: each(1, 2, 3) })
   var has_tried_wrong_ending = false
   while game.bulletin.finished_stories() < 2 or not has_tried_wrong_ending {
     ending = game.lines[game.next_index].platforms.first_where(other => other.word.part == :ending)
@@ -110,7 +112,8 @@ test "the script rests for 0.7 s after each story, and after no other word, even
 }
 
 test "a perfect player never has to stumble, and is still caught in the end" {
-  var game = Game(each(1, 2, 3))
+  edition = each(Edition.first, Edition.second)
+  var game = Game(Seed { edition, number: each(1, 2, 3) })
   while not game.is_over() {
     _ = jump_to(edit game, next_platform(game, true).span().middle())
     expect line_y(game.lines.size) * pixel > game.scroll.top + screen_height * pixel
@@ -123,7 +126,7 @@ test "a perfect player never has to stumble, and is still caught in the end" {
 // Plays as someone who thinks before each jump and gets one word in twelve wrong. It gives the
 // seconds that they last, and the stories that they finish.
 fn mortal_run(thinking_ms: Int) -> (Int, Int) {
-  var game = Game(1)
+  var game = Game(latest(1))
   while not game.is_over() {
     idle(edit game, thinking_ms)
     _ = jump_to(edit game, next_platform(game, game.next_index % 12 != 6).span().middle())

@@ -5,7 +5,7 @@ import ./grammar { can_continue }
 import ./lexicon { Word }
 import ./link
 import ./recording
-import ./writer
+import ./writer { Seed }
 
 pub fn word_for(text: Str) -> Word { lexicon.look_up(text) else panic("that isn't a word") }
 
@@ -26,18 +26,25 @@ pub fn jump_to(edit game: Game, x: Int) -> Landing? {
   none
 }
 
+pub fn latest(number: Int) -> Seed { Seed { edition: lexicon.latest_edition, number } }
+
 // The script that begins BIGFOOT OUTWITS CACTUS ZEUS INDOORS., which is a page test's first.
-pub const cactus_seed = 330_359_800
+pub const cactus_seed = Seed { edition: :first, number: 330_359_800 }
 
 // A run on it that wins 4,800 viewers. A "_" is a fall through a gap.
 pub const cactus_route = "CACTUS BANS WIZARD BUT SNAIL SUES SOCK OVERNIGHT. _ SCIENTIST"
 pub const cactus_link = "68-330359800-cactus-bans-wizard-but-snail-sues-sock-overnight1scientist"
 
+// The same number in the second edition, and a run on its script that wins 3,900 viewers.
+pub const squid_seed = Seed { edition: :second, number: 330_359_800 }
+pub const squid_route = "YOUR TIPSY SQUID JUGGLES BADGER ONLINE. _ SOCK"
+pub const squid_link = "55-330359800v2-your-tipsy-squid-juggles-badger-online1sock"
+
 fn fall_through(edit run: Game) {
   expect jump_to(edit run, run.lines[run.next_index].platforms[0].span().right + 16) is none
 }
 
-pub fn play_route(seed: Int, route: Str) -> Game {
+pub fn play_route(seed: Seed, route: Str) -> Game {
   var run = Game(seed)
   for text in route.words() {
     if run.lines[run.next_index].platforms.first_where(each => each.word.text == text)
@@ -53,7 +60,7 @@ pub fn play_route(seed: Int, route: Str) -> Game {
 }
 
 // One move in sixteen is a miss and one is a stumble, so that there's time for a streak to build.
-pub fn play_moves(seed: Int, moves: [u8]) -> Game {
+pub fn play_moves(seed: Seed, moves: [u8]) -> Game {
   var run = Game(seed)
   for move in moves {
     if move % 16 == 1 {

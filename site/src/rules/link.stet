@@ -1,14 +1,16 @@
-// A run as part of an address, such as "25-330359800-cactus-bans1but". That's a size, the seed of
-// the script, and the words. A number before a word counts the lines that were missed on the way to
-// it, and takes the place of a hyphen between two words, to keep the link short. There's no
-// audience, since that's worked out. Older links have no seed, and the oldest have no size either.
+// A run as part of an address, such as "28-330359800v2-your-cow1juggles". That's a size, the seed
+// of the script with its edition, and the words. A number before a word counts the lines that were
+// missed on the way to it, and takes the place of a hyphen between two words, to keep the link
+// short. There's no audience, since that's worked out. Older links have no seed, and the oldest
+// have no size either.
 //
 // The size is that of what follows its hyphen, and comes first so that it's still there if the link
 // is cut short. The words have no punctuation, since a chat app would leave a last full stop out of
 // the link.
 import ./bulletin { Bulletin }
-import ./lexicon { Word }
+import ./lexicon { Edition, Word }
 import ./recording { Pick, Recording, most_lines }
+import ./writer { Seed }
 
 pub type Link = words(Bulletin) | challenge(Recording)
 
@@ -34,8 +36,22 @@ pub fn encode(link: Link) -> Text { with_size(contents_of(link)) }
 fn contents_of(link: Link) -> Text {
   match link {
     :words(spoken) => spoken.said.map(said => slug(said.word)).join("-")
-    :challenge(recorded) => "{recorded.seed}-{write_picks(recorded.picks())}"
+    :challenge(recorded) => "{write_seed(recorded.seed)}-{write_picks(recorded.picks())}"
   }
+}
+
+// This follows a seed's number. The first edition's links were sent before there was any other.
+table mark_of(edition: Edition) -> Str {
+  :first  => ""
+  :second => "v2"
+}
+
+fn write_seed(seed: Seed) -> Text { "{seed.number}{mark_of(seed.edition)}" }
+
+fn read_seed(text: Str) -> Seed? {
+  end = text.bytes.skip(0, digits)
+  edition = try Edition.all.first_where(each => mark_of(each) == text[end..])
+  Seed { edition, number: try text[..end].to_int() }
 }
 
 fn with_size(rest: Str) -> Text { "{rest.size}-{rest}" }
@@ -65,7 +81,7 @@ pub fn decode(text: Str) -> Link? {
   if not starts_with_digit(rest) { return :words(try read_slugs(rest)) }
 
   (seed, some(picks)) = rest.cut('-') else return none
-  :challenge(try recording.replay(try seed.to_int(), try read_picks(picks)))
+  :challenge(try recording.replay(try read_seed(seed), try read_picks(picks)))
 }
 
 fn starts_with_digit(text: Str) -> Bool { text.bytes.first() is some('0'..='9') }

@@ -1,5 +1,8 @@
 import ./grammar { Part }
-import ./helpers { bulletin_of, cactus_link, cactus_route, cactus_seed, play_moves, play_route }
+import ./helpers {
+  bulletin_of, cactus_link, cactus_route, cactus_seed, play_moves, play_route, squid_link,
+  squid_route, squid_seed,
+}
 import ./writer { Writer }
 
 expect encode(:words(bulletin_of("SADLY, PIG WEDS NASA AGAIN."))) == "25-sadly-pig-weds-nasa-again"
@@ -91,8 +94,23 @@ test "a challenge's link has its seed, its words and the lines that it missed" {
   expect encode(link_for(route)) == text and decode(text) == link_for(route)
 }
 
-test "any run comes back from its link, and from no cut of it" (seed: u32, moves: [u8; 20]) {
-  link = Link.challenge(Recording.of(play_moves(Int(seed), concat([moves, [0]]))))
+test "a link names its script's edition, and its words have to be on that one" {
+  link = Link.challenge(Recording.of(play_route(squid_seed, squid_route)))
+  expect encode(link) == squid_link and decode(squid_link) == link
+  expect decode(with_size(each("330359800-your-tipsy", "330359800v2-cactus-bans"))) is none
+}
+
+test "a challenge is refused if its edition isn't known" {
+  mark = each("v", "v0", "v1", "v3", "v02", "v22", "v2v2", "V2", "é", "vé", "v-2", "-v2")
+  expect decode(with_size("330359800{mark}-{each("cactus", "your")}")) is none
+}
+
+test "any run comes back from its link, and from no cut of it" (
+  edition: Edition,
+  number: u32,
+  moves: [u8; 20],
+) {
+  link = Link.challenge(Recording.of(play_moves(Seed { edition, number }, concat([moves, [0]]))))
   whole = encode(link)
   expect decode(whole) == link and whole.bytes.last() is some('a'..='z')
   for size in 0..whole.size { expect decode(whole[..size]) is none }
@@ -120,10 +138,11 @@ test "a challenge is refused if it has no words, one that's off its line, or a n
 }
 
 test "with any one character changed, a link is refused, or has what a real run would" {
+  whole = each(cactus_link, squid_link)
   var accepted = 0
-  for at in 0..cactus_link.size {
+  for at in 0..whole.size {
     for byte in u8(' ')..='~' {
-      edited = "{cactus_link[..at]}{Char(byte)}{cactus_link[at + 1..]}"
+      edited = "{whole[..at]}{Char(byte)}{whole[at + 1..]}"
       link = decode(edited) else continue
       :challenge(recorded) = link else panic("it opened as an older link")
       var route = List<Text>()
@@ -138,13 +157,14 @@ test "with any one character changed, a link is refused, or has what a real run 
   }
 
   // Each character is changed to itself, too.
-  expect accepted >= cactus_link.size
+  expect accepted >= whole.size
 }
 
 // This takes only words of at least so many letters, and misses some lines before each.
 test "a link of 150 words has room for the site's address in 2,000 characters" {
   (shortest, least_missed) = each((1, 0), (10, 0), (10, 10), (10, 100))
-  var script = Writer(999_999_999), picks = List<Pick>(), line_index = 0, missed = 0
+  seed = Seed { edition: each(Edition.first, Edition.second), number: 999_999_999 }
+  var script = Writer(seed), picks = List<Pick>(), line_index = 0, missed = 0
   while picks.size < 150 {
     longest = script.next_line().platforms.map(each => each.word).max_by(word => slug(word).size)
     if longest is some(word) and slug(word).size >= shortest and missed >= least_missed {
@@ -157,7 +177,7 @@ test "a link of 150 words has room for the site's address in 2,000 characters" {
     line_index += 1
   }
 
-  link = Link.challenge(recording.replay(999_999_999, picks) else panic("it was refused"))
+  link = Link.challenge(recording.replay(seed, picks) else panic("it was refused"))
   expect decode(encode(link)) == link
   expect encode(link).size < if least_missed < 100 { 1850 } else { 1970 }
 }

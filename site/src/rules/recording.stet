@@ -4,13 +4,14 @@ import ./game { Game, Landing, are_scored, streak_at }
 import ./lexicon { Word }
 import ./ratings { Ratings }
 import ./script { Script, line_of }
+import ./writer { Seed }
 
 // No run gets this far. Within half an hour the scroll outruns a cursor in free fall, which has by
 // then passed some 19,300 lines. So a link can't keep the writer busy by naming a later one.
 pub const most_lines = 20_000
 
 pub type Recording {
-  pub readonly seed: Int,
+  pub readonly seed: Seed,
   pub readonly landings: List<Landing>,
   pub readonly bulletin: Bulletin,
   pub readonly viewers: Int,
@@ -22,7 +23,7 @@ pub type Recording {
   claim are_scored(@landings) and @viewers == @landings.sum(landing => landing.viewers_won)
 
 // Each word is on its line of the seed's script, and no line gives two.
-spec fn are_on_script(landings: [Landing], seed: Int) -> Bool {
+spec fn are_on_script(landings: [Landing], seed: Seed) -> Bool {
   every i, landing in landings {
     landing.said.word == landing.platform.word
       and line_of(seed, landing.line_index) is some(written)
@@ -51,7 +52,7 @@ pub fn Recording.picks(self) -> List<Pick> {
   @landings.map(landing => Pick { line_index: landing.line_index, word: landing.platform.word })
 }
 
-spec fn can_be_played(picks: [Pick], seed: Int) -> Bool {
+spec fn can_be_played(picks: [Pick], seed: Seed) -> Bool {
   every i, pick in picks {
     0 <= pick.line_index < most_lines
       and (i == 0 or picks[i - 1].line_index < pick.line_index)
@@ -61,7 +62,7 @@ spec fn can_be_played(picks: [Pick], seed: Int) -> Bool {
 }
 
 // Works out what these picks earn on a seed's script. It gives none if no run could make them.
-pub fn replay(seed: Int, picks: [Pick]) -> Recording? {
+pub fn replay(seed: Seed, picks: [Pick]) -> Recording? {
   claim (result is not none) == can_be_played(picks, seed)
   claim if result is some(recorded) { recorded.seed == seed and recorded.picks() == picks }
 

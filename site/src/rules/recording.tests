@@ -1,6 +1,6 @@
 import ./cursor
 import ./scroll
-import ./helpers { cactus_route, cactus_seed, play_moves, play_route, word_for }
+import ./helpers { cactus_route, cactus_seed, latest, play_moves, play_route, word_for }
 
 fn pick(line_index: Int, text: Str) -> Pick { Pick { line_index, word: word_for(text) } }
 
@@ -12,7 +12,7 @@ test "a missed line ends the streak in a replay, as it did in the run" {
   expect replayed.viewers == 4800 and recorded.viewers == 4800
 }
 
-test "any run replays to the same landings, words and audience" (seed: Int, moves: [u8; 30]) {
+test "any run replays to the same landings, words and audience" (seed: Seed, moves: [u8; 30]) {
   recorded = Recording.of(play_moves(seed, moves))
   expect replay(seed, recorded.picks()) == recorded
 }
@@ -26,11 +26,12 @@ test "a replay takes one word at most from each line, in order, and only a word 
 }
 
 test "a replay reaches as far as a run could, and no further" {
-  var lines = Script(1)
+  seed = latest(1)
+  var lines = Script(seed)
   for _ in 0..most_lines - 1 { _ = lines.next_line() }
   last = Pick { line_index: most_lines - 1, word: lines.next_line().platforms[0].word }
   beyond = Pick { line_index: most_lines, word: lines.next_line().platforms[0].word }
-  expect replay(1, [last]) is not none and replay(1, [beyond]) is none
+  expect replay(seed, [last]) is not none and replay(seed, [beyond]) is none
 }
 
 // A story's landings cost more time than its breath gives back, so nobody gets further than this.

@@ -1,4 +1,5 @@
 import ./helpers { cactus_route, cactus_seed, play_moves, play_route }
+import ./writer { Seed }
 
 test "the lead counts the rival's viewers on each line that's been reached, even by a miss" {
   rival = Recording.of(play_route(cactus_seed, cactus_route))
@@ -14,7 +15,7 @@ test "the lead counts the rival's viewers on each line that's been reached, even
   expect lead(play_route(cactus_seed, route), rival) == expected
 }
 
-test "a run that copies its rival is level all the way" (seed: Int, moves: [u8; 12], done: u8) {
+test "a run that copies its rival is level all the way" (seed: Seed, moves: [u8; 12], done: u8) {
   rival = Recording.of(play_moves(seed, moves))
   expect lead(play_moves(seed, moves[..Int(done) % 13]), rival) == 0
 }

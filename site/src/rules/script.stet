@@ -1,14 +1,14 @@
 // The lines that a seed stands for, which are the same for every run and every link that has it.
 import ./line { Line }
-import ./writer { Writer }
+import ./writer { Seed, Writer }
 
 // `written` counts the lines that it has given.
-pub type Script { pub readonly seed: Int, pub readonly written: Int = 0, writer: Writer }
+pub type Script { pub readonly seed: Seed, pub readonly written: Int = 0, writer: Writer }
   claim @written >= 0
     and writer_after(@seed, @written) is some(expected)
     and identical(@writer, expected)
 
-pub fn Script.new(seed: Int) -> Script {
+pub fn Script.new(seed: Seed) -> Script {
   claim result.seed == seed and result.written == 0
 
   Script { seed, writer: Writer(seed) }
@@ -31,12 +31,12 @@ fn write_line(take before: Writer) -> (Line, Writer)? {
   (line, writer)
 }
 
-spec fn writer_after(seed: Int, count: Int) -> Writer? {
+spec fn writer_after(seed: Seed, count: Int) -> Writer? {
   if count <= 0 { return Writer(seed) }
   (try write_line(try writer_after(seed, count - 1))).1
 }
 
-pub spec fn line_of(seed: Int, index: Int) -> Line? {
+pub spec fn line_of(seed: Seed, index: Int) -> Line? {
   opaque
 
   (try write_line(try writer_after(seed, index))).0

@@ -3,8 +3,11 @@
 // used.
 import random { Rng }
 import ./grammar { Part, Stage, can_continue }
-import ./lexicon { Word }
+import ./lexicon { Edition, Word }
 import ./line { Line, Platform, columns, least_gap }
+
+// All that settles a script: which words it has, and how they're shuffled.
+pub data Seed { edition: Edition, number: Int }
 
 const most_words = 5
 
@@ -30,9 +33,11 @@ const extras: List<Part> = [
 
 // Words are dealt from `bag`, so none comes twice until the rest of its kind have been dealt. An
 // extra that its line has no room for misses that turn.
-pub type Writer { rng: Rng, bag: List<Word> = [] }
+pub type Writer { edition: Edition, rng: Rng, bag: List<Word> = [] }
 
-pub fn Writer.new(seed: Int) -> Writer { Writer { rng: random.new(seed) } }
+pub fn Writer.new(seed: Seed) -> Writer {
+  Writer { edition: seed.edition, rng: random.new(seed.number) }
+}
 
 pub fn Writer.next_line(edit self) -> Line {
   var words = List<Word>()
@@ -57,7 +62,7 @@ fn Writer.deal(edit self, parts: [Part], on_line: [Word]) -> Word {
 
   part = parts[@rng.below(parts.size)]
   if @find_next(part, on_line) is none {
-    var refill = lexicon.words_in(:first).filter(word => word.part == part)
+    var refill = lexicon.words_in(@edition).filter(word => word.part == part)
     @rng.shuffle(edit refill)
     @bag.append(refill)
   }

@@ -1,8 +1,8 @@
 import codec
 import sha256 { sha256 }
-import ./helpers { cactus_seed }
+import ./helpers { cactus_seed, latest }
 
-fn write(seed: Int, count: Int) -> List<Line> {
+fn write(seed: Seed, count: Int) -> List<Line> {
   var writer = Writer(seed), lines = List<Line>()
   for _ in 0..count { lines.push(writer.next_line()) }
   lines
@@ -12,7 +12,9 @@ fn words_of(lines: [Line]) -> List<Word> {
   lines.flat_map(written => written.platforms.map(platform => platform.word))
 }
 
-test "a line has three to five words, with a right one and a wrong one for each stage" (seed: Int) {
+test "a line has three to five words, with a right one and a wrong one for each stage" (
+  seed: Seed,
+) {
   for written in write(seed, 30) {
     parts = written.platforms.map(platform => platform.word.part)
     expect 3 <= parts.size <= 5
@@ -22,31 +24,33 @@ test "a line has three to five words, with a right one and a wrong one for each 
   }
 }
 
-test "every word on a line is the lexicon's, with its own part of speech" (seed: Int) {
+test "every word on a line is the lexicon's, with its own part of speech" (seed: Seed) {
   for word in words_of(write(seed, 10)) { expect lexicon.look_up(word.text) == word }
 }
 
-test "no noun comes twice in the first forty lines" (seed: Int) {
+test "no noun comes twice in the first forty lines" (seed: Seed) {
   nouns = words_of(write(seed, 40)).filter(word => word.part == :noun).map(word => word.text)
   expect Set.of(nouns).size == nouns.size
 }
 
 test "a seed repeats its script, and another seed gives another" {
-  expect write(1, 5) == write(1, 5)
-  expect write(1, 5) != write(2, 5)
+  expect write(latest(1), 5) == write(latest(1), 5)
+  expect write(latest(1), 5) != write(latest(2), 5)
 }
 
-test "every word in the lexicon gets a turn" {
-  seen = Set.of(words_of(write(1, 3000)).map(word => word.text))
-  expect lexicon.words_in(:first).filter(word => not seen.has(word.text)) == []
+test "every word of an edition gets a turn" {
+  edition = each(Edition.first, Edition.second)
+  seen = Set.of(words_of(write(Seed { edition, number: 1 }, 3000)).map(word => word.text))
+  expect lexicon.words_in(edition).filter(word => not seen.has(word.text)) == []
 }
 
-fn thousand_scripts() -> List<Line> {
-  List.filled_by(1000, seed => write(seed, 60)).flat_map(lines => lines)
+fn thousand_scripts(edition: Edition) -> List<Line> {
+  List.filled_by(1000, number => write(Seed { edition, number }, 60)).flat_map(lines => lines)
 }
 
 test "no line of a thousand scripts has one of the six adjectives that read as nouns" {
-  dealt = Set.of(words_of(thousand_scripts()).map(word => word.text))
+  dealt =
+    Set.of(words_of(thousand_scripts(each(Edition.first, Edition.second))).map(word => word.text))
   for text in "GIANT ROGUE ROYAL SENIOR RUNAWAY BELOVED".words() { expect not dealt.has(text) }
 }
 
@@ -54,13 +58,13 @@ test "no line of a thousand scripts has one of the six adjectives that read as n
 // AGAIN. If that's a good headline, the word is a noun too, and she'd stumble on good English.
 const vetted_adjectives = """
   BAFFLED BALD BOGUS CURSED DAMP DISGRACED DODGY FERAL FLAMMABLE FORMER FURIOUS GASSY GLAMOROUS
-  HANDSOME HAUNTED KNITTED LONELY LUKEWARM LUMPY NERVOUS NUCLEAR PECKISH PICKLED POMPOUS POSH
-  RETIRED SAD SHY SMARMY SMUG SOGGY SPARE STICKY SUSPICIOUS TINY TIPSY WET WOBBLY
+  HANDSOME HAUNTED KNITTED LONELY LUKEWARM LUMPY MOULDY NERVOUS NUCLEAR PECKISH PICKLED POMPOUS POSH
+  RETIRED SAD SHY SMARMY SMUG SOGGY SPARE SQUEAKY STICKY SUSPICIOUS TINY TIPSY WET WOBBLY
   """
 
 test "the adjectives that are dealt are just those that someone has vetted" {
   var dealt = Set<Text>()
-  for word in words_of(thousand_scripts()) {
+  for word in words_of(thousand_scripts(:first) + thousand_scripts(:second)) {
     if word.part == :adjective { dealt.add(word.text) }
   }
 
@@ -70,7 +74,7 @@ test "the adjectives that are dealt are just those that someone has vetted" {
 }
 
 test "no line of a thousand scripts has a word twice" {
-  for written in thousand_scripts() {
+  for written in thousand_scripts(each(Edition.first, Edition.second)) {
     texts = written.platforms.map(platform => platform.word.text)
     expect Set.of(texts).size == texts.size
   }
@@ -83,10 +87,14 @@ fn digest_of(lines: [Line]) -> Text {
 }
 
 // People have links that name these scripts by their seeds, so don't change the digests. To deal
-// other scripts, give their links a new form, and go on writing these ones for this form.
+// other scripts, add an edition, and go on writing these ones for theirs.
 test "each seed gives the script that it always has" {
-  expect digest_of(thousand_scripts()) == "6c8f1adf3c81b9a5"
-  expect digest_of(write(999_999_999, 20_000)) == "73e9269e675a55af"
+  expect digest_of(thousand_scripts(:first)) == "6c8f1adf3c81b9a5"
+  expect digest_of(write(Seed { edition: :first, number: 999_999_999 }, 20_000))
+    == "73e9269e675a55af"
+  expect digest_of(thousand_scripts(:second)) == "194c3cbfccf09429"
+  expect digest_of(write(Seed { edition: :second, number: 999_999_999 }, 20_000))
+    == "1cc41610bacc5fcf"
 }
 
 test "the script that the challenge tests use has these first ten lines" {

@@ -10,9 +10,10 @@ WATCH = """new MutationObserver(() => {
   if (shown) window.opened ??= { ms: performance.now(), is_shown: shown.matches(".sheet") };
 }).observe(document, { childList: true, subtree: true })"""
 
-# The first reaches the last line that a link may name. The longest are near the server's limit.
+# The first two reach the last line that a link may name. The longest are near the server's limit.
 LINKS = [
     ("330359800-19999bee", True),
+    ("330359800v2-19999badger", True),
     ("330359800-19999giant", False),
     ("330359800-20000giant", False),
     ("330359800-cactus999999999bans", False),

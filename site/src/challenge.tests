@@ -1,6 +1,6 @@
 import test_tabs { BrowserTab, css, open_tab, wait }
 import ./helpers { copy_link, figures, finish, follow, press, take_challenge }
-import ./rules/helpers as rule_helpers { cactus_link, cactus_route }
+import ./rules/helpers as rule_helpers { cactus_link, cactus_route, squid_link, squid_route }
 
 with test_tabs
 
@@ -10,22 +10,55 @@ const damaged = "That link’s bulletin is damaged, so she can’t read it."
 
 test "a finished run's link shows its words and its audience, to a friend and after a reload" {
   set_time_limit(2m)
+  mine = "/?bulletin={squid_link}"
   tab = helpers.start()
-  follow(tab, cactus_route)
+  follow(tab, squid_route)
   finish(tab)
-  expect tab.address() == address and copy_link(tab) == address
+  expect tab.address() == mine and copy_link(tab) == mine
 
-  friend = open_tab(address, browser: "friend")
+  friend = open_tab(mine, browser: "friend")
   tab.reload()
   for reader in [friend, tab] {
-    expect reader.texts(css(".stories p")) == stories and figures(reader) == ["4,800", "–", "–"]
-    expect reader.texts(css(".next-run button")) == ["Beat 4,800 viewers", "Make your own"]
-    expect reader.texts(css("button.primary")) == ["Beat 4,800 viewers"]
-    expect copy_link(reader) == address
+    expect reader.texts(css(".stories p")) == ["YOUR TIPSY SQUID JUGGLES BADGER ONLINE.", "SOCK"]
+    expect figures(reader) == ["3,900", "–", "–"]
+    expect reader.texts(css(".next-run button")) == ["Beat 3,900 viewers", "Make your own"]
+    expect reader.texts(css("button.primary")) == ["Beat 3,900 viewers"]
+    expect copy_link(reader) == mine
   }
 
   expect friend.count(css(".record")) == 0 and friend.stored(:local, "best audience") is none
-  expect tab.texts(css(".record")) == ["Your record 4,800 viewers"]
+  expect tab.texts(css(".record")) == ["Your record 3,900 viewers"]
+}
+
+test "a link of the first edition still shows its words and its audience, and is copied on as it is" {
+  tab = open_tab(address)
+  expect tab.texts(css(".stories p")) == stories and figures(tab) == ["4,800", "–", "–"]
+  expect tab.texts(css(".next-run button")) == ["Beat 4,800 viewers", "Make your own"]
+  expect copy_link(tab) == address
+}
+
+test "new words are green, said, captioned, pictured, copied and linked like any other" {
+  set_time_limit(3m)
+  first = "YOUR TIPSY SQUID JUGGLES BADGER ONLINE."
+  second = "DRACULA SUES HOLLYWOOD IF TINY SMUG DENTIST REPLACES DOUGHNUT"
+  tab = helpers.start()
+  greens = helpers.follow_and_read(tab, first, () => tab.texts(css(".suggested text")).join(" "))
+  expect greens[2] == "JUGGLES"
+
+  follow(tab, second)
+  expect tab.texts(css(".bubble text")) == ["DOUGHNUT"]
+  expect tab.texts(css(".headline"))[0].ends_with("DENTIST REPLACES DOUGHNUT")
+  expect tab.texts(css(".inset text")) == ["🎬", "🦷", "🍩"]
+
+  follow(tab, "NASA SIDEWAYS.")
+  finish(tab)
+  tab.click("Copy text")
+  expect tab.copied() == "{first}\n{second} NASA SIDEWAYS."
+  friend = open_tab(copy_link(tab), browser: "friend")
+  for reader in [tab, friend] {
+    expect reader.texts(css(".stories p")) == [first, "{second} NASA SIDEWAYS."]
+    expect figures(reader)[0] == "12,600"
+  }
 }
 
 test "a challenge that's cut at any length shows no bulletin" {
@@ -107,14 +140,14 @@ test "a challenge has the rival's script, however it's played, and past where th
   set_time_limit(2m)
   first = helpers.start()
   opening = script_of(first)
-  follow(first, "CACTUS BANS")
+  follow(first, "MAYOR INFLATES")
   later = script_of(first)
   finish(first)
 
   friend = take_challenge(copy_link(first), browser: "friend")
   friend.resize(390, 700)
   expect script_of(friend) == opening
-  follow(friend, "_ FOREVER.")
+  follow(friend, "_ ALTHOUGH")
   expect script_of(friend) == later
 }
 
@@ -122,8 +155,13 @@ test "the same play gives the same run, with a rival or without" {
   set_time_limit(2m)
   var runs = List<List<Text>>()
   for has_rival in [false, true] {
-    tab = if has_rival { take_challenge(address, browser: "friend") } else { helpers.start() }
-    var seen = helpers.follow_and_read(tab, "ZEUS BANS _ UNVEILS SNAIL", () => {
+    tab = if has_rival {
+      take_challenge("/?bulletin={squid_link}", browser: "friend")
+    } else {
+      helpers.start()
+    }
+
+    var seen = helpers.follow_and_read(tab, "SANTA INFLATES _ JUGGLES BADGER", () => {
       "{figures(tab)[..2].join(" ")} {tab.texts(css(".suggested text")).join(" ")}"
     })
 
@@ -185,6 +223,15 @@ test "Make your own and Go live again deal a fresh script, with no rival" {
   finish(tab)
   expect tab.texts(css(".next-run button")) == ["Go live again"]
   expect tab.count(css(".verdict, .theirs")) == 0
+}
+
+test "the fresh script that follows a link of the first edition is of the second" {
+  set_time_limit(2m)
+  tab = open_tab(address)
+  press(tab, "Make your own")
+  _ = helpers.land_on(tab, [:verb])
+  finish(tab)
+  expect copy_link(tab).contains("v2-")
 }
 
 test "taking a challenge ends a playback" {

@@ -1,5 +1,6 @@
 import test_tabs { BrowserTab, css, open_tab, wait }
 import ./helpers { jump_at, land_on, next_line_y, next_words, slab_edges, start }
+import ./rules/helpers as rule_helpers { link_opening_with, new_words }
 
 with test_tabs
 
@@ -58,6 +59,19 @@ test "in a real browser, each word is as wide as its slab, at a cell for each le
     expect (slabs[i].width - cell * F64(word.size)).abs() < 0.1
     expect (letters[i].x - slabs[i].x).abs() < 1.0
     expect (letters[i].width - slabs[i].width).abs() < 1.0
+  }
+}
+
+test "in a real browser, each new word is as wide as its slab, at a cell for each letter" {
+  set_time_limit(3m)
+  tab = open_tab("/")
+  for word in new_words.words() {
+    tab.visit("/?bulletin={link_opening_with(word)}")
+    tab.click(css("button.primary", showing: "Beat"))
+    position = next_words(tab).find(word) else panic("it isn't on the line")
+    (slab, left) = (all_drawn(tab, ".next rect")[position], slab_edges(tab, position).0)
+    expect slab.runs(left, left + 16.0 * F64(word.size))
+    expect all_drawn(tab, ".next text")[position].is_written_on(slab)
   }
 }
 

@@ -51,7 +51,7 @@ task open_link {
 // What a link to the bulletin on the sheet carries.
 pub fn link_text() -> Text { link.encode(@received else :challenge(Recording.of(@run))) }
 
-fn new_run() -> Game { Game(Seed { edition: :first, number: Random.below(1_000_000_000) }) }
+fn new_run() -> Game { Game(Seed.latest(Random.below(1_000_000_000))) }
 
 pub fn go_live() {
   if @phase == :off_air { reset(none) }

@@ -1,5 +1,4 @@
 import ./game { line_y }
-import ./helpers { latest }
 import ./writer { Seed }
 
 fn play(edit run: Game, edit player: Controls, ms: Int) {
@@ -44,7 +43,7 @@ test "after a miss, either end of the next line is still within reach" (seed: Se
 }
 
 test "a click further down waits for the line above it" {
-  var run = Game(latest(1)), player = Controls()
+  var run = Game(Seed.latest(1)), player = Controls()
   second = click(run, edit player, 1, 0)
   play(edit run, edit player, 1000)
   expect words_said(run) == []
@@ -54,7 +53,7 @@ test "a click further down waits for the line above it" {
 }
 
 test "a second click on a line replaces the first, and one on a spent line does nothing" {
-  var run = Game(latest(1)), player = Controls()
+  var run = Game(Seed.latest(1)), player = Controls()
   _ = click(run, edit player, 0, 0)
   chosen = click(run, edit player, 0, 2)
   play(edit run, edit player, 2000)
@@ -64,7 +63,7 @@ test "a second click on a line replaces the first, and one on a spent line does 
 }
 
 test "a jump that's asked for in mid-air is forgotten" {
-  var run = Game(latest(1)), player = Controls()
+  var run = Game(Seed.latest(1)), player = Controls()
   _ = click(run, edit player, 0, 0)
   play(edit run, edit player, 200)
   player.jump()
@@ -73,7 +72,7 @@ test "a jump that's asked for in mid-air is forgotten" {
 }
 
 test "the later of two held keys wins, until it's let go" {
-  run = Game(latest(1))
+  run = Game(Seed.latest(1))
   var player = Controls()
   player.hold(:left)
   player.hold(:right)
@@ -85,7 +84,7 @@ test "the later of two held keys wins, until it's let go" {
 }
 
 test "a key takes over from a click" {
-  run = Game(latest(1))
+  run = Game(Seed.latest(1))
   var player = Controls()
   _ = click(run, edit player, 0, 0)
   player.hold(:right)
@@ -93,7 +92,7 @@ test "a key takes over from a click" {
 }
 
 test "a held key builds up to full speed, and its repeats don't start it again" {
-  run = Game(latest(1))
+  run = Game(Seed.latest(1))
   var player = Controls()
   for ms in 1..=130 {
     player.hold(:right)

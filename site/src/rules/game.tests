@@ -1,4 +1,4 @@
-import ./helpers { jump_to, latest }
+import ./helpers { jump_to }
 import ./lexicon { Edition }
 
 fn idle(edit game: Game, ms: Int) {
@@ -13,7 +13,7 @@ fn next_platform(game: Game, fits: Bool) -> Platform {
 
 test "a player who does nothing is carried off the top, and nothing is said" {
   // After 2 s of rest come 2 s each at 26, 27, 28 and 29 pixels a second, and then 20 pixels at 30.
-  var game = Game(latest(1))
+  var game = Game(Seed.latest(1))
   idle(edit game, 10_660)
   expect not game.is_over()
   idle(edit game, 20)
@@ -32,7 +32,7 @@ test "the transcript is the words landed on, right or wrong" (seed: Seed, choice
 }
 
 test "a word is said once, however long the cursor stands on it" {
-  var game = Game(latest(1))
+  var game = Game(Seed.latest(1))
   _ = jump_to(edit game, next_platform(game, true).span().middle())
   idle(edit game, 3000)
   expect game.bulletin.said.size == 1
@@ -75,7 +75,7 @@ test "the far end of each line can be reached from the near end of the one above
 
 test "a stumble speeds the scroll up, and a word that fits doesn't" {
   fits = each(true, false)
-  var game = Game(latest(1))
+  var game = Game(Seed.latest(1))
   _ = jump_to(edit game, next_platform(game, fits).span().middle())
   expect game.scroll.speed == if fits { 25 } else { 30 }
 }
@@ -126,7 +126,7 @@ test "a perfect player never has to stumble, and is still caught in the end" {
 // Plays as someone who thinks before each jump and gets one word in twelve wrong. It gives the
 // seconds that they last, and the stories that they finish.
 fn mortal_run(thinking_ms: Int) -> (Int, Int) {
-  var game = Game(latest(1))
+  var game = Game(Seed.latest(1))
   while not game.is_over() {
     idle(edit game, thinking_ms)
     _ = jump_to(edit game, next_platform(game, game.next_index % 12 != 6).span().middle())

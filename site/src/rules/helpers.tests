@@ -9,6 +9,11 @@ import ./writer { Seed }
 
 pub fn word_for(text: Str) -> Word { lexicon.look_up(text) else panic("that isn't a word") }
 
+pub const new_words = """
+  FLAMINGO SLOTH KANGAROO MERMAID ZOMBIE DOUGHNUT CLEOPATRA GODZILLA JUGGLES CONFUSES MARINATES
+  OUTRUNS SQUEAKY MOULDY LOUDLY. SIDEWAYS.
+  """
+
 pub fn bulletin_of(script: Str) -> Bulletin {
   var spoken = Bulletin()
   for text in script.words() { _ = spoken.say(word_for(text)) }
@@ -26,16 +31,14 @@ pub fn jump_to(edit game: Game, x: Int) -> Landing? {
   none
 }
 
-pub fn latest(number: Int) -> Seed { Seed { edition: lexicon.latest_edition, number } }
-
-// The script that begins BIGFOOT OUTWITS CACTUS ZEUS INDOORS., which is a page test's first.
+// The script that begins BIGFOOT OUTWITS CACTUS ZEUS INDOORS., in the first edition.
 pub const cactus_seed = Seed { edition: :first, number: 330_359_800 }
 
 // A run on it that wins 4,800 viewers. A "_" is a fall through a gap.
 pub const cactus_route = "CACTUS BANS WIZARD BUT SNAIL SUES SOCK OVERNIGHT. _ SCIENTIST"
 pub const cactus_link = "68-330359800-cactus-bans-wizard-but-snail-sues-sock-overnight1scientist"
 
-// The same number in the second edition, and a run on its script that wins 3,900 viewers.
+// The script that going live first deals in a page test, and a run on it that wins 3,900 viewers.
 pub const squid_seed = Seed { edition: :second, number: 330_359_800 }
 pub const squid_route = "YOUR TIPSY SQUID JUGGLES BADGER ONLINE. _ SOCK"
 pub const squid_link = "55-330359800v2-your-tipsy-squid-juggles-badger-online1sock"
@@ -92,4 +95,15 @@ pub fn link_of_size(words: Int) -> Text {
   }
 
   link.encode(:challenge(recording.replay(cactus_seed, picks) else panic("it was refused")))
+}
+
+// The link of a run that landed on just this word, on its script's first line.
+pub fn link_opening_with(text: Str) -> Text {
+  picks = [recording.Pick { line_index: 0, word: word_for(text) }]
+  for number in 0..10_000 {
+    recorded = recording.replay(Seed.latest(number), picks) else continue
+    return link.encode(:challenge(recorded))
+  }
+
+  panic("no script opens with it")
 }

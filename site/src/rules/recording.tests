@@ -1,6 +1,6 @@
 import ./cursor
 import ./scroll
-import ./helpers { cactus_route, cactus_seed, latest, play_moves, play_route, word_for }
+import ./helpers { cactus_route, cactus_seed, play_moves, play_route, word_for }
 
 fn pick(line_index: Int, text: Str) -> Pick { Pick { line_index, word: word_for(text) } }
 
@@ -26,7 +26,7 @@ test "a replay takes one word at most from each line, in order, and only a word 
 }
 
 test "a replay reaches as far as a run could, and no further" {
-  seed = latest(1)
+  seed = Seed.latest(1)
   var lines = Script(seed)
   for _ in 0..most_lines - 1 { _ = lines.next_line() }
   last = Pick { line_index: most_lines - 1, word: lines.next_line().platforms[0].word }

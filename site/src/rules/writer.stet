@@ -9,6 +9,9 @@ import ./line { Line, Platform, columns, least_gap }
 // All that settles a script: which words it has, and how they're shuffled.
 pub data Seed { edition: Edition, number: Int }
 
+// Going live deals these. An earlier edition is only for the links that name it.
+pub fn Seed.latest(number: Int) -> Seed { Seed { edition: lexicon.latest_edition, number } }
+
 const most_words = 5
 
 // One word from each of these three lists suits every stage of a sentence. A part that's listed

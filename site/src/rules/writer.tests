@@ -1,6 +1,6 @@
 import codec
 import sha256 { sha256 }
-import ./helpers { cactus_seed, latest }
+import ./helpers { cactus_seed, new_words, squid_seed }
 
 fn write(seed: Seed, count: Int) -> List<Line> {
   var writer = Writer(seed), lines = List<Line>()
@@ -34,8 +34,8 @@ test "no noun comes twice in the first forty lines" (seed: Seed) {
 }
 
 test "a seed repeats its script, and another seed gives another" {
-  expect write(latest(1), 5) == write(latest(1), 5)
-  expect write(latest(1), 5) != write(latest(2), 5)
+  expect write(Seed.latest(1), 5) == write(Seed.latest(1), 5)
+  expect write(Seed.latest(1), 5) != write(Seed.latest(2), 5)
 }
 
 test "every word of an edition gets a turn" {
@@ -52,6 +52,39 @@ test "no line of a thousand scripts has one of the six adjectives that read as n
   dealt =
     Set.of(words_of(thousand_scripts(each(Edition.first, Edition.second))).map(word => word.text))
   for text in "GIANT ROGUE ROYAL SENIOR RUNAWAY BELOVED".words() { expect not dealt.has(text) }
+}
+
+// How often each word comes in the first sixty lines of a thousand runs.
+fn counts_when_live() -> Map<Text, Int> {
+  var counts = Map<Text, Int>()
+  for number in 0..1000 {
+    for word in words_of(write(Seed.latest(number), 60)) { counts.get_or_insert(word.text, 0) += 1 }
+  }
+
+  counts
+}
+
+test "going live deals the sixteen new words, and all that it used to but TODDLER" {
+  before = Set.of(words_of(thousand_scripts(:first)).map(word => word.text))
+  var expected = new_words.words().map(text => Text(text))
+  for text in before {
+    if text != "TODDLER" { expected.push(text) }
+  }
+
+  expect counts_when_live().keys().sorted() == expected.sorted()
+}
+
+// A line is less likely to have room for a long extra, so like is compared with like.
+test "a new word is dealt as often as the older ones of its kind and of about its length" {
+  counts = counts_when_live()
+  for text in new_words.words() {
+    part = lexicon.look_up(text)?.part
+    peers = lexicon.words_in(:first)
+      .filter(word => word.part == part and (word.text.size - text.size).abs() <= 1)
+      .filter_map(word => counts.get(word.text))
+    usual = peers.sum() / peers.size
+    expect ((counts.get(text) else 0) - usual).abs() < usual / 10
+  }
 }
 
 // No program can tell how a word reads. So before you add one here, put it in front of WEDS DUCK
@@ -111,5 +144,28 @@ test "the script that the challenge tests use has these first ten lines" {
     DENTIST OVERNIGHT. OUSTS DEFEATS
     MY ANOTHER DEFIES ON CLOWN
     ABOLISHES SLOWLY. THE SCIENTIST
+    """
+}
+
+test "the script that a page test goes live on has these first seventeen lines" {
+  lines = write(squid_seed, 17).map(written => words_of([written]).map(word => word.text).join(" "))
+  expect lines.join("\n") == """
+    MAYOR PROBABLY. ELECTS YOUR SANTA
+    ALTHOUGH INFLATES COW TIPSY
+    MOZART INSTEAD. INVENTS SQUID THE
+    PENGUIN TWICE. BIGFOOT JUGGLES
+    LUKEWARM BADGER INDOORS. OUSTS
+    ONLINE. VAMPIRE IGNORES NERVOUS
+    DRACULA ABROAD. DEFIES INSIDE GASSY
+    OVERNIGHT. SOCK SUES ANOTHER
+    ADORES HOLLYWOOD CURSED BOGUS DAILY.
+    INVADES UNVEILS IF BREAKING: WIZARD
+    NO TINY MAYBE? SATURN BETRAYS
+    FURIOUS DODGY BECAUSE SMUG LICKS
+    ALLEGEDLY. ROBS BAFFLED DENTIST FROM
+    REPLACES BELGIUM TOO. BAGUETTE SOGGY
+    EVERY ATOP OUTRUNS DOUGHNUT GARY
+    BADLY. HEDGEHOG HAUNTS ABOARD NASA
+    PARLIAMENT ZOMBIE SIDEWAYS. OUTWITS
     """
 }

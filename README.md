@@ -99,4 +99,4 @@ site/src/rules has the rules, with no vars or views: begin at game.stet. In site
 
 The words are in rules/lexicon.stet. Any change to them, or to rules/writer.stet, changes the scripts that people's links name, and fails the test of the digests. So give the new scripts' links a form of their own, and keep today's words and writer for today's form. A word that's taken out also goes in `withdrawn`, so that older links to it still open.
 
-The page uses Stet's look, icons, dialog, toasts, tooltips and shortcuts. Three things do without a part that might have fitted. The steering keys don't go through shortcuts, which doesn't report when a key is let go. The cards and the transcript aren't dialogs, which would shut off the studio and the toolbar while she reads a bulletin back. A result's two bulletins aren't in tabs, which would take a row from a small sheet, and could leave the rival's showing above buttons that copy yours.
+The page uses Stet's look, icons, dialog, toasts, tooltips and shortcuts. Four things do without a part that might have fitted. The steering keys don't go through shortcuts, which doesn't report when a key is let go. The cards and the transcript aren't dialogs, which would shut off the studio and the toolbar while she reads a bulletin back. A result's two bulletins aren't in tabs, which would take a row from a small sheet, and could leave the rival's showing above buttons that copy yours. A copy's confirmation isn't a toast, since those keep one place in the window, where a small page can scroll a button under them, and would stay over the start of the next run.

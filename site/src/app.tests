@@ -123,14 +123,43 @@ test "on a phone, the result of a long challenge, both bulletins and each button
   expect test_tabs.becomes_true(2s, () => lies_within(tab, ".theirs p:last-child", ".stories"))
   expect tab.texts(css(".theirs p")).join(" ").words().list().size == 150
 
-  // Chromium refuses a click on anything that's covered, as a button is while a copy's toast lasts.
-  for button in ["Play it back", "Copy text", "Copy link"] {
-    tab.click(button)
-    wait(3s)
-  }
-
+  // Chromium refuses a click on anything that's covered, and this doesn't wait for a notice to go.
+  for button in ["Play it back", "Copy text", "Copy link"] { tab.click(button) }
   tab.click(each("Try again", "Go live again"))
   expect tab.is_visible("LIVE")
+}
+
+fn expect_clear_confirmation(tab: BrowserTab, button: Str, notice: Str) {
+  tab.click(button)
+  expect tab.texts(css(".confirmation[role=status]")) == [notice] and tab.is_visible(notice)
+  expect lies_within(tab, ".confirmation p", ".prompter")
+  box = tab.bounding_box(css(".confirmation p"))
+  expect not tab.bounding_boxes(css("button")).any(other => other.overlaps(box))
+}
+
+test "a copy is confirmed without covering or moving a button, and I can go live again at once" {
+  set_time_limit(3m)
+  (width, height) = each((390, 700), (1280, 800))
+  (button, notice) = each(("Copy link", "Link copied"), ("Copy text", "Transcript copied"))
+  tab = helpers.start()
+  tab.resize(width, height)
+  _ = helpers.land_on(tab, [:verb])
+  helpers.finish(tab)
+  wait(1s)
+  buttons = tab.bounding_boxes(css("button"))
+  expect_clear_confirmation(tab, button, notice)
+  expect tab.bounding_boxes(css("button")) == buttons
+  again = tab.bounding_box("Go live again")
+  expect lies_within(tab, ".next-run", ".prompter") and again.y + again.height <= F64(height)
+
+  tab.click("Go live again")
+  expect tab.is_visible("LIVE") and not tab.is_visible(notice)
+}
+
+test "in no small window does a copy's confirmation cover a button" {
+  set_time_limit(4m)
+  tab = open_tab("/?bulletin={cactus_link}")
+  in_small_windows(tab, _ => expect_clear_confirmation(tab, "Copy text", "Transcript copied"))
 }
 
 test "the prompter shows its screen from edge to edge, so no word is cropped" {

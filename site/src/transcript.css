@@ -44,12 +44,29 @@ header .lost { background: var(--ink); color: var(--paper) }
 .theirs small { color: #565c6e; font-size: max(0.75rem, 2.5cqw); font-weight: 400; white-space: nowrap }
 .theirs p { border-color: currentcolor }
 
-footer { display: grid; grid-template-columns: repeat(3, 1fr); gap: 1.5cqw }
+footer { position: relative; display: grid; grid-template-columns: repeat(3, 1fr); gap: 1.5cqw }
 button { height: 2.7em; padding-inline: 0.3em; font-size: max(0.75rem, 2.6cqw); font-weight: 600; white-space: nowrap }
 .next-run { display: flex; flex-wrap: wrap; grid-column: 1 / -1; gap: inherit }
 .next-run button { flex: auto }
 .primary { font-weight: 800 }
 
+/* It lies over the foot of the stories, so that no button moves or is covered. */
+.confirmation { position: absolute; inset: auto 0 calc(100% + 1.5cqw); pointer-events: none }
+
+.confirmation p {
+  display: flex;
+  align-items: center;
+  justify-content: center;
+  gap: 0.4em;
+  margin: 0;
+  padding: 0.5em;
+  background: var(--good);
+  font-size: max(0.9rem, 2.8cqw);
+  font-weight: 700;
+  animation: appear 0.2s ease-out;
+}
+
+@keyframes appear { from { opacity: 0 } }
 @keyframes feed { from { translate: 0 1rem; opacity: 0 } }
 
 @container (max-width: 20rem) {

@@ -1,7 +1,6 @@
 // The sheet that ends a run, with all that she said.
 import browser
 import icons { Icon }
-import widgets/toasts
 import ./by_hand { CopyByHand }
 import ./captions { Words }
 import ./copier { Copier }
@@ -58,15 +57,22 @@ view RivalsBulletin(rival: Recording) {
 
 view Buttons(spoken: Bulletin) {
   var uncopied: Text? = none
+  var confirmation: Text? = none
+  var copies = 0
+
+  action confirm(notice: Text) {
+    restart if running
+
+    @confirmation = notice
+    @copies += 1
+    await sleep(2s)
+    @confirmation = none
+  }
 
   action copy_text(text: Text, notice: Text) {
     queue if running
 
-    if await Copier.write(text) is :copied {
-      toasts.show(notice, kind: :success, duration: 2s)
-    } else {
-      @uncopied = text
-    }
+    if await Copier.write(text) is :copied { confirm(notice) } else { @uncopied = text }
   }
 
   is_silent = spoken.said.is_empty()
@@ -89,6 +95,12 @@ view Buttons(spoken: Bulletin) {
       <Icon name={icons.link}/>"Copy link"
     </button>
     <NextRun/>
+    // The key has a second copy announced too, though its notice reads the same.
+    <div class="confirmation" role="status">
+      if @confirmation is some(notice) {
+        <p key={@copies}><Icon name={icons.check}/>{notice}</p>
+      }
+    </div>
   </footer>
   if @uncopied is some(text) {
     <CopyByHand key={text} text={text} on.close={@uncopied = none}/>

@@ -57,6 +57,17 @@ test "a transcript that's too long for its sheet reads downward, and scrolls to 
   expect test_tabs.becomes_true(2s, () => tab.bounding_box(last).overlaps(tab.bounding_box(sheet)))
 }
 
+test "only the latest copy is confirmed, and for two seconds" {
+  tab = test_tabs.open_tab("/?bulletin=pig-weds-nasa-again")
+  tab.click("Copy text")
+  wait(1500ms)
+  tab.click("Copy link")
+  wait(1900ms)
+  expect tab.texts(css(".confirmation p")) == ["Link copied"]
+  wait(200ms)
+  expect tab.count(css(".confirmation p")) == 0
+}
+
 type FussyCopier { is_willing: Bool = false }
 
 FussyCopier is Copier {

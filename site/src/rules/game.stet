@@ -2,6 +2,7 @@
 import ./bulletin { Bulletin, Said }
 import ./cursor { Cursor, Input, pixel }
 import ./grammar { can_continue }
+import ./lexicon
 import ./line { Line, Platform, Span, cell_width }
 import ./ratings { Ratings }
 import ./script { Script, line_of }
@@ -283,6 +284,18 @@ pub proof fn always_has_a_choice(game: Game) {
   claim any platform in game.lines[game.next_index].platforms {
     not can_continue(game.bulletin.stage, platform.word.part)
   }
+}
+
+// However long a run on a fresh script lasts, TODDLER is never offered, and so never said.
+pub proof fn never_deals_toddler(game: Game, number: Int) {
+  require game.script.seed == Seed.latest(number)
+  claim every written in game.lines {
+    every platform in written.platforms { platform.word.text != "TODDLER" }
+  }
+
+  claim every said in game.bulletin.said { said.word.text != "TODDLER" }
+
+  prove every word in lexicon.words_in(lexicon.latest_edition) { word.text != "TODDLER" }
 }
 
 // A line is written before it comes on screen, so the script never runs out.

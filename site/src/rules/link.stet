@@ -129,3 +129,9 @@ proof fn misses_its_size(rest: Str, left: Str) {
     starts_with_digit(left) and without_size(left) is none
   }
 }
+
+// A seed's text can't be taken for another number's, or another edition's.
+pub proof fn seed_reads_back(seed: Seed) {
+  require seed.number >= 0
+  claim read_seed(write_seed(seed)) == some(seed)
+}

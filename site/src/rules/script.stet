@@ -1,4 +1,5 @@
 // The lines that a seed stands for, which are the same for every run and every link that has it.
+import ./lexicon
 import ./line { Line }
 import ./writer { Seed, Writer }
 
@@ -32,12 +33,18 @@ fn write_line(take before: Writer) -> (Line, Writer)? {
 }
 
 spec fn writer_after(seed: Seed, count: Int) -> Writer? {
+  claim if result is some(writer) { writer.edition == seed.edition }
+
   if count <= 0 { return Writer(seed) }
   (try write_line(try writer_after(seed, count - 1))).1
 }
 
 pub spec fn line_of(seed: Seed, index: Int) -> Line? {
   opaque
+
+  claim if result is some(written) {
+    every platform in written.platforms { lexicon.words_in(seed.edition).has(platform.word) }
+  }
 
   (try write_line(try writer_after(seed, index))).0
 }

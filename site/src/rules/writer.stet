@@ -36,13 +36,17 @@ const extras: List<Part> = [
 
 // Words are dealt from `bag`, so none comes twice until the rest of its kind have been dealt. An
 // extra that its line has no room for misses that turn.
-pub type Writer { edition: Edition, rng: Rng, bag: List<Word> = [] }
+pub type Writer { pub readonly edition: Edition, rng: Rng, bag: List<Word> = [] }
+  claim every word in @bag { lexicon.words_in(@edition).has(word) }
 
 pub fn Writer.new(seed: Seed) -> Writer {
   Writer { edition: seed.edition, rng: random.new(seed.number) }
 }
 
 pub fn Writer.next_line(edit self) -> Line {
+  claim @edition == old @edition
+  claim every platform in result.platforms { lexicon.words_in(@edition).has(platform.word) }
+
   var words = List<Word>()
   words.push(@deal(for_things, words))
   words.push(@deal(for_actions, words))
@@ -60,7 +64,7 @@ pub fn Writer.next_line(edit self) -> Line {
 // A bag that's refilled partway through a line has that line's words in it again. They stay there
 // for a later line.
 fn Writer.deal(edit self, parts: [Part], on_line: [Word]) -> Word {
-  claim parts.has(result.part)
+  claim parts.has(result.part) and lexicon.words_in(@edition).has(result)
   claim every other in on_line { other.text != result.text }
 
   part = parts[@rng.below(parts.size)]

@@ -46,8 +46,8 @@ A, S and D go by their position on the keyboard, and P and M by their letter.
 
 A finished run's link is a challenge. It shows that run's bulletin and audience, and a button such as "Beat 4,800 viewers", which starts a run on the same script. It has no figure for the streak or the speed.
 
-- A link names its script, its words and the lines that were missed, as in `?bulletin=25-330359800-cactus-bans1but`, and the audience is worked out from those. One whose words aren't on their lines is damaged. So is one that goes past line 20,000, which no run can reach, so that an edited link can't hang the page. Nothing shows that a link was played, so someone could make up a run that they never played.
-- A script of the second edition has `v2` after its number. A link with no such mark names one of the first, and keeps its words and its audience. Its challenge has exactly the script that the rival played, so it may offer TODDLER, and has none of the new words. The same goes for "Try again", and for the link that challenges them back.
+- A link names its script, its words and the lines that were missed, as in `?bulletin=31-330359800v2-your-tipsy1juggles`, and the audience is worked out from those. One whose words aren't on their lines is damaged. So is one that goes past line 20,000, which no run can reach, so that an edited link can't hang the page. Nothing shows that a link was played, so someone could make up a run that they never played.
+- A script of the second edition has `v2` after its number. A challenge with no such mark, such as `?bulletin=25-330359800-cactus-bans1but`, names one of the first, and keeps its words and its audience. It's played on exactly the script that the rival played, so it may offer TODDLER, and has none of the new words. The same goes for "Try again", and for the link that challenges them back.
 - The rival's word on each line has a blue diamond above it, or a cross if it was a stumble, and a label by their last word says that they got no further. Once you've passed a line, their word stays there in blue, with no slab.
 - The audience to beat and your lead are shown until the result is. Your lead is your viewers, less those that the rival had won on the lines that you've reached, whether you landed on them or missed them.
 - The result compares the final audiences. The rival's bulletin is below yours, and the tally and the buttons that play back and copy are of your run alone. So your link challenges them back.
@@ -64,11 +64,15 @@ The proofs are about the rules in site/src/rules, and stop where the page begins
 
 **A link shows exactly the words that were landed on, in order, and the audience that they won, or no bulletin at all.**
 - Proved: however much is cut off the end of a bulletin in a link that gives its size, what's left is refused. A challenge has only words that are on their lines, one from a line at most, and its audience is what those landings and missed lines earn. A run's audience is too. Any such words in the first 20,000 lines are accepted, and a run and a challenge with the same seed, words and lines have the same stumbles and audience.
-- Only tested: that a whole link's text gives back its seed, words and lines, that it ends in a letter or a digit, that 150 words leave room for the site's address in 2,000 characters, that the page shows the notice for one that's refused, and that an older link still opens with each word that it could have. That no run reaches line 20,000 is tested with a cursor that only falls. A script times eight edited links, of up to 60,000 characters, and wants each to open or be refused within a second.
+- Only tested: that a whole link's text gives back its seed, words and lines, that it ends in a letter or a digit, that 150 words leave room for the site's address in 2,000 characters, that the page shows the notice for one that's refused, and that an older link still opens with each word that it could have. That no run reaches line 20,000 is tested with a cursor that only falls. A script times nine edited links, of up to 60,000 characters, and wants each to open or be refused within a second.
 
 **A challenge has exactly the script that its run was played on.**
-- Proved: each line of a run, with its words and their places, depends only on the seed and the line's number, however the run is played.
-- Only tested: that the page starts a challenge with its link's seed, and that a seed's script stays the same from one version to the next. For that, a test holds a digest of a thousand scripts' first sixty lines, and of one script's first 20,000.
+- Proved: each line of a run, with its words and their places, depends only on the seed and the line's number, however the run is played. A seed is an edition and a number, and the text that's written for one reads back as the same.
+- Only tested: that the page starts a challenge with its link's seed, and that a seed's script stays the same from one version to the next. For that, a test holds each edition's digests of a thousand scripts' first sixty lines, and of one script's first 20,000.
+
+**Going live never deals TODDLER.**
+- Proved: a script has only its own edition's words. No line of a run on the latest edition has TODDLER, however long it lasts, and she never says it there.
+- Only tested: that the page goes live on that edition, that it's the first with just sixteen words more and TODDLER less, and that a thousand scripts deal them all. There, each new word comes within a tenth as often as older ones of its kind and of about its length. Long names and adjectives, old or new, come somewhat less often than short ones, since a line may have no room for them.
 
 **The rival changes nothing in your run.** The rules of a run have no way to see a rival, and are given only the seed.
 - Proved: the result is the difference between the final audiences. The lead counts none of the rival's viewers before their first word's line, all of them from their last word's, and never more than that.
@@ -89,7 +93,7 @@ The proofs are about the rules in site/src/rules, and stop where the page begins
 - Proved: she stumbles on just the words that the grammar's table refuses after those that she has said, each stumble speeds the scroll up, and its speed never drops. A breath follows each finished story, and no other word. The script rises except during a breath, when only a low cursor can move it. Only the top edge ends a run, and the cursor never drops below the screen.
 - Only tested: the speeds, that the script rises no faster than them unless it's pulled, that the cursor answers the controls at all, that a breath lasts 0.7 s, that the pace is the same from ten frames a second up, and that a stall plays a tenth of a second at most.
 
-The controls, the pause, the record, the figures that the page shows and the layout are only tested, the layout in windows from 320 by 256 up, of which the shortest scroll. So is the dialog for a refused clipboard, with a stand-in that refuses, though it's proved that the real clipboard is asked and its answer passed on. The test of leaving the window does so by tabbing out of the page. The tests check what's sent to the speakers, and a script measures that the jingles sound and can be stopped, but nobody has listened to them or to her voice.
+The controls, the pause, the record, a copy's confirmation, the figures that the page shows and the layout are only tested, the layout in windows from 320 by 256 up, of which the shortest scroll. So is the dialog for a refused clipboard, with a stand-in that refuses, though it's proved that the real clipboard is asked and its answer passed on. The test of leaving the window does so by tabbing out of the page. The tests check what's sent to the speakers, and a script measures that the jingles sound and can be stopped, but nobody has listened to them or to her voice.
 
 One rule is checked as the words are read in, when the page is built: a word has one to ten ASCII characters, and no spaces.
 
@@ -97,6 +101,6 @@ One rule is checked as the words are read in, when the page is built: a word has
 
 site/src/rules has the rules, with no vars or views: begin at game.stet. In site/src, show.stet has the page's state and its frame loop, prompter.stet draws the game, and studio.stet draws the broadcast. rules/link.stet writes and reads links, and rules/recording.stet works out a rival's run from one.
 
-The words are in rules/lexicon.stet. Any change to them, or to rules/writer.stet, changes the scripts that people's links name, and fails the test of the digests. So give the new scripts' links a form of their own, and keep today's words and writer for today's form. A word that's taken out also goes in `withdrawn`, so that older links to it still open.
+The words are in rules/lexicon.stet. Any change to an edition's words, or to rules/writer.stet, changes the scripts that people's links name, and fails the test of the digests. So add an edition, make it `latest_edition`, give it a mark in rules/link.stet and digests of its own, and leave the earlier ones as they are. `words` has every edition's words, so that older links to them still open.
 
 The page uses Stet's look, icons, dialog, toasts, tooltips and shortcuts. Four things do without a part that might have fitted. The steering keys don't go through shortcuts, which doesn't report when a key is let go. The cards and the transcript aren't dialogs, which would shut off the studio and the toolbar while she reads a bulletin back. A result's two bulletins aren't in tabs, which would take a row from a small sheet, and could leave the rival's showing above buttons that copy yours. A copy's confirmation isn't a toast, since those keep one place in the window, where a small page can scroll a button under them, and would stay over the start of the next run.

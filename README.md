@@ -46,7 +46,7 @@ A, S and D go by their position on the keyboard, and P and M by their letter.
 
 A finished run's link is a challenge. It shows that run's bulletin and audience, and a button such as "Beat 4,800 viewers", which starts a run on the same script. It has no figure for the streak or the speed.
 
-- A link names its script, its words and the lines that were missed, as in `?bulletin=31-330359800v2-your-tipsy1juggles`, and the audience is worked out from those. One whose words aren't on their lines is damaged. So is one that goes past line 20,000, which no run can reach, so that an edited link can't hang the page. Nothing shows that a link was played, so someone could make up a run that they never played.
+- A link names its script, its words and the lines that were missed, as in `?bulletin=28-330359800v2-your-cow1juggles`, and the audience is worked out from those. One whose words aren't on their lines is damaged. So is one that goes past line 20,000, which no run can reach, so that an edited link can't hang the page. Nothing shows that a link was played, so someone could make up a run that they never played.
 - A script of the second edition has `v2` after its number. A challenge with no such mark, such as `?bulletin=25-330359800-cactus-bans1but`, names one of the first, and keeps its words and its audience. It's played on exactly the script that the rival played, so it may offer TODDLER, and has none of the new words. The same goes for "Try again", and for the link that challenges them back.
 - The rival's word on each line has a blue diamond above it, or a cross if it was a stumble, and a label by their last word says that they got no further. Once you've passed a line, their word stays there in blue, with no slab.
 - The audience to beat and your lead are shown until the result is. Your lead is your viewers, less those that the rival had won on the lines that you've reached, whether you landed on them or missed them.

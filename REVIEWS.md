@@ -1,0 +1,24 @@
+# Reviews
+
+## 2027-01-09, at 8a07082
+
+**No bug was found.** This was the built page, in Chromium alone, and nobody listened to it.
+
+### What was tried
+
+- A bot clicked or tapped through five runs of 89 to 244 words, with stumbles, misses and landings on a word's edge. The windows were from 320 by 480 to 2560 by 1300, at 10 to 140 frames a second. It had its own grammar and scoring. The green words, the words sent to her voice, the copied text, the audience and the link all agreed with it. Each link's challenge had the same lines, and the right result.
+- Four runs of random keys, clicks and pauses, with each landing judged from the cursor and slabs as drawn.
+- 38 odd links, with tracking parameters, stray punctuation, bad escapes, huge numbers, line 20,000, or up to 30,000 words. Each opened or was called damaged. The slowest took about 3 s, for 14,000 words.
+- Reloading, Back and Forward, a site in a subfolder, switching tabs, shortcuts in the help, storage that's full or refused, and a browser with no clipboard API or sound. Also large type, forced colours, reduced motion and long headlines.
+
+### For the owner to decide
+
+Each of these was seen. README.md allows the first four.
+
+1. **Should TODDLER still be playable from an old link?** `?bulletin=23-808-damp-texas-replaces` shows no sign of it. Take the challenge, and its first four lines offer SCIENTIST KIDNAPS TODDLER TWICE., which then goes into your own link. Every reply keeps that script. A typed link, such as `?bulletin=28-granny-kidnaps-toddler-again`, opens too.
+2. **Should a run be so easy to lose?** "Go live again" and "Make your own" discard an uncopied bulletin without asking, and it isn't in the browser's history. A reload loses a run that's under way. On a challenge's result, it keeps your bulletin but loses the result and the rival, so the button then offers your own audience to beat.
+3. **Should a link that nobody played pass for a run?** `?bulletin=23-330359800v2-19999badger` offers "Beat 500 viewers" for a word on line 20,000, which no run can reach. And an old link with no number, cut to `?bulletin=pig-weds-nasa-a`, reads PIG WEDS NASA A with no notice.
+4. **Should good headlines make her stumble?** She does in SPARE WEDS DUCK AGAIN. and DUCK BAFFLED NASA AGAIN., since SPARE and BAFFLED are only adjectives here.
+5. **Should the notice of a damaged link cover "Go live"?** Open `?bulletin=5-x` at 375 by 548, 320 by 480 or 667 by 320, and it lies over the middle of that button for five seconds, unless it's closed. The last ticket called the same thing a blemish in "Link copied".
+6. **Should Escape always pause?** During a run, rest the pointer on the Pause button until its tooltip shows. Escape then only closes the tooltip, and the script keeps rising. A second press pauses.
+7. **Should a click count straight after P resumes a run?** A click on a word 0.15 s later is ignored, though the script is rising. One after 0.45 s works.

@@ -56,44 +56,46 @@ A finished run's link is a challenge. It shows that run's bulletin and audience,
 
 ## The rules that it keeps
 
-The proofs are about the rules in site/src/rules, and stop where the page begins. None says what's drawn, or that the page passes the rules the right keys and times. They cover calls that return, and don't rule out a panic.
+The proofs are about the rules in site/src/rules, and stop where the page begins. None says what's drawn, or that keys, clicks and time reach the rules correctly, and none rules out a panic. They take the grammar from a table. That the table agrees with the written grammar is only tested, for up to eight words, and so is that each word is dealt with its own part of speech.
+
+A *script* is the lines that a run is dealt. It's made from a *seed*, which is a number and an edition of the words. A *slab* is a platform as it's drawn.
 
 **The transcript is exactly the words landed on, in order.**
 - Proved: a run starts with no words, each landing adds that platform's word, and nothing else adds, removes or moves one. Each word came from a line that the cursor has reached, and no line gives two. The text to copy is just those words, in order, with one space or line break between each and the next.
 - Only tested: that the line breaks come after the stories, and that the page shows, speaks, copies and links those words, lets them be copied by hand, and keeps them through a reload. The longest run that's tested on the page has fifty words.
 
 **A link shows exactly the words that were landed on, in order, and the audience that they won, or no bulletin at all.**
-- Proved: however much is cut off the end of a bulletin in a link that gives its size, what's left is refused. A challenge has only words that are on their lines, one from a line at most, and its audience is what those landings and missed lines earn. A run's audience is too. Any such words in the first 20,000 lines are accepted, and a run and a challenge with the same seed, words and lines have the same stumbles and audience.
-- Only tested: that a whole link's text gives back its seed, words and lines, that it ends in a letter or a digit, that 150 words leave room for the site's address in 2,000 characters, that the page shows the notice for one that's refused, and that an older link still opens with each word that it could have. That no run reaches line 20,000 is tested with a cursor that only falls. A script times nine edited links, of up to 60,000 characters, and wants each to open or be refused within a second.
+- Proved: if a link begins with its length, it's refused however much of its bulletin is cut off the end. A challenge has only words that are on their lines, one from a line at most. The audience of a run or a challenge is what its landings and missed lines earn. If a run's seed, words and lines are read back correctly from its link, and are within the first 20,000 lines, the challenge has that run's stumbles and audience.
+- Only tested: that a whole link opens at all, and that it gives back the run's seed, words and lines. So is that an older link still opens, that a refused one shows the notice, that a link ends in a letter or a digit, and that one of 150 words fits in 2,000 characters with the site's address. That no run reaches line 20,000 is tested with a cursor that only falls. Nine edited links, of up to 60,000 characters, each have to open or be refused within a second. A made-up link with thousands of words can take a few seconds to open.
 
 **A challenge has exactly the script that its run was played on.**
-- Proved: each line of a run, with its words and their places, depends only on the seed and the line's number, however the run is played. A seed is an edition and a number, and the text that's written for one reads back as the same.
-- Only tested: that the page starts a challenge with its link's seed, and that a seed's script stays the same from one version to the next. For that, a test holds each edition's digests of a thousand scripts' first sixty lines, and of one script's first 20,000.
+- Proved: each line of a run, with its words and their places, depends only on the seed and the line's number, however the run is played. A seed that's written as text reads back as the same seed.
+- Only tested: that the page starts a challenge with its link's seed, and that a seed's script stays the same from one version to the next. For each edition, a test compares checksums of a thousand scripts' first sixty lines, and of one script's first 20,000.
 
-**Going live never deals TODDLER.**
+**Going live never deals TODDLER.** An older link may still show it, and its challenge may offer it.
 - Proved: a script has only its own edition's words. No line of a run on the latest edition has TODDLER, however long it lasts, and she never says it there.
-- Only tested: that the page goes live on that edition, that it's the first with just sixteen words more and TODDLER less, and that a thousand scripts deal them all. There, each new word comes within a tenth as often as older ones of its kind and of about its length. Long names and adjectives, old or new, come somewhat less often than short ones, since a line may have no room for them.
+- Only tested: that the page goes live on that edition, that the edition adds just sixteen words and drops only TODDLER, and that a thousand scripts deal every word in it. In those, each new word comes as often as older ones of its kind and of about its length, give or take a tenth. Long names and adjectives, old or new, come somewhat less often than short ones, since a line may have no room for them.
 
 **The rival changes nothing in your run.** The rules of a run have no way to see a rival, and are given only the seed.
-- Proved: the result is the difference between the final audiences. The lead counts none of the rival's viewers before their first word's line, all of them from their last word's, and never more than that.
-- Only tested: the lead in between, and that on the page the same play gives the same green words, transcript, audience and link with a rival as without. So are the marks and the label: that they're by the right words, touch no word, leave its slab's paint as it was, and that a mark is no wider than its word.
+- Proved: the result is the difference between the final audiences. Until you reach the line of the rival's first word, your lead is your whole audience. Once you've reached the line of their last, it's your audience less theirs. In between, it's within those two figures.
+- Only tested: the exact lead in between, and that on the page the same play gives the same green words, transcript, audience and link with a rival as without. So are the marks and the label: that they're by the right words, touch no word, leave its slab's paint as it was, and that a mark is no wider than its word.
 
 **Every new line offers at least one word that can continue the sentence, and no word twice.** A line is on screen long before anyone knows what you'll land on above it, so each has a word for every stage that a sentence can be at. It needn't have one that lets the sentence finish.
-- Proved: every line has such words, has no word twice, is written before it comes on screen, and never changes. So after any landings, stumbles and misses, the next line has a word that the grammar's table accepts, and one that it refuses. Its words lie within the screen's width, and too far apart for the cursor to overlap two.
-- Only tested: that the grammar's table agrees with its written rules (for up to eight words), that each word is dealt with its own part of speech, that only adjectives from a list vetted by hand are dealt, that the page draws each line and crops none, and that either end of a line is within reach, after a landing or a miss.
+- Proved: every line has such words, has no word twice, is written before it comes on screen, and never changes. So after any landings, stumbles and misses, the next line has a word that fits, and one that doesn't. Its words lie within the screen's width, and too far apart for the cursor to overlap two.
+- Only tested: that only adjectives from a list vetted by hand are dealt, that the page draws each line and crops none, and that either end of a line is within reach, after a landing or a miss.
 
-**A word's platform is exactly as wide as it looks.** The cursor overlaps a word if some point across the screen is within both its own width and that word's cells. Edges that only meet don't count.
-- Proved: a platform is one cell wide for each character. The cursor moves across only as it's steered. When it reaches a line, it lands on a word if, and only if, it overlaps that word. It then stands on top of it, and unless it jumps, it stays for just as long as it overlaps it.
-- Only tested, in Chromium: that each slab and its letters are drawn at that place and width, before and after a landing, and that the cursor is drawn where it is and as wide as it lands. The tests also feel for the edges of the paint, so they'd notice an outline, a round corner or a clip. A script reads a screenshot's pixels at one window size, and would notice a slab that's faint or has a glow.
+**A word's platform is exactly as wide as it looks.** The cursor overlaps a word if any part of its width is over that word's platform. Edges that only meet don't count.
+- Proved: a platform has the same width for each of its characters. The cursor moves across only as it's steered. When it reaches a line, it lands on a word if, and only if, it overlaps that word. It then stands on top of it, and unless it jumps, it stays for just as long as it overlaps it.
+- Only tested, in Chromium: that each slab and its letters are drawn at that place and width, before and after a landing, and that the cursor is drawn where it is and as wide as it lands. The tests also feel for the edges of the paint, so they'd notice an outline, a round corner or a clip. Another test reads a screenshot's pixels at one window size, and would notice a slab that's faint or has a glow.
 
 **The words and the cursor can be seen.**
-- Only tested, by a script that reads screenshots at one window size, through the first three landings of a run and of a challenge: each letter on the screen, the cursor and each mark has a contrast of at least 3 to 1 with what's behind it. That covers the next line, its green slabs, later lines, the words that have been landed on, and the rival's words and label. It doesn't follow them up into the top edge's glow.
+- Only tested, on screenshots at one window size, through the first three landings of a run and of a challenge: each letter on the screen, the cursor and each mark has a contrast of at least 3 to 1 with what's behind it. That covers the next line, its green slabs, later lines, the words that have been landed on, and the rival's words and label. It doesn't follow them up into the top edge's glow.
 
-**The scroll.**
-- Proved: she stumbles on just the words that the grammar's table refuses after those that she has said, each stumble speeds the scroll up, and its speed never drops. A breath follows each finished story, and no other word. The script rises except during a breath, when only a low cursor can move it. Only the top edge ends a run, and the cursor never drops below the screen.
-- Only tested: the speeds, that the script rises no faster than them unless it's pulled, that the cursor answers the controls at all, that a breath lasts 0.7 s, that the pace is the same from ten frames a second up, and that a stall plays a tenth of a second at most.
+**The scroll speeds up with time, and with each stumble.** It waits for a breath as a run opens, and after each story.
+- Proved: she stumbles on just the words that don't fit after those that she has said. Each stumble speeds the scroll up, and its speed never drops. A breath follows each finished story, and no other word. The script rises except during a breath, when it moves only if the cursor is low enough to pull it. Only the top edge ends a run, and the cursor never drops below the screen.
+- Only tested: that it speeds up with time, how fast it goes, that the script rises no faster unless it's pulled, that the cursor answers the controls at all, that a story's breath lasts 0.7 s, that the pace is the same from ten frames a second up, and that a stall plays a tenth of a second at most.
 
-The controls, the pause, the record, a copy's confirmation, the figures that the page shows and the layout are only tested, the layout in windows from 320 by 256 up, of which the shortest scroll. So is the dialog for a refused clipboard, with a stand-in that refuses, though it's proved that the real clipboard is asked and its answer passed on. The test of leaving the window does so by tabbing out of the page. The tests check what's sent to the speakers, and a script measures that the jingles sound and can be stopped, but nobody has listened to them or to her voice.
+The controls, the pause, the record, a copy's confirmation, the figures that the page shows and the layout are only tested, the layout in windows from 320 by 256 up, of which the shortest scroll. So is the dialog for a refused clipboard, with a stand-in that refuses, though it's proved that the real clipboard is asked and its answer passed on. The test of leaving the window does so by tabbing out of the page. The tests check what's sent to the speakers, and that the jingles sound and can be stopped, but nobody has listened to them or to her voice.
 
 One rule is checked as the words are read in, when the page is built: a word has one to ten ASCII characters, and no spaces.
 

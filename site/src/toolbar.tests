@@ -1,4 +1,4 @@
-import test_tabs { wait }
+import test_tabs { role, wait }
 import ./helpers { offset, start }
 
 with test_tabs
@@ -41,6 +41,25 @@ test "a pause key that's held down pauses once" {
   tab.key_down("p")
   tab.key_repeat("p")
   expect tab.is_visible("Back on air")
+}
+
+test "one press of Escape pauses, though a tooltip is showing" {
+  tab = start()
+  button = each("Pause", "Turn sound off", "How to play")
+  if each("pointer", "tab") == "pointer" {
+    tab.hover(button)
+  } else {
+    tab.focus(if button == "Turn sound off" { "Pause" } else { "Turn sound off" })
+    tab.press(if button == "Pause" { "shift+tab" } else { "tab" })
+  }
+
+  wait(1s)
+  expect tab.has_text(role(:tooltip), button) and tab.is_visible("LIVE")
+  tab.press("escape")
+  expect tab.is_visible("Back on air") and not tab.is_visible(role(:tooltip))
+  held_at = offset(tab, ".script").1
+  wait(1s)
+  expect offset(tab, ".script").1 == held_at
 }
 
 test "Escape closes the help, and leaves the run paused" {

@@ -1,4 +1,4 @@
-import test_tabs { role, wait }
+import test_tabs { css, role, wait }
 import ./helpers { offset, start }
 
 with test_tabs
@@ -73,18 +73,14 @@ test "Escape closes the help, and leaves the run paused" {
 test "a jump to a clicked word survives a pause" {
   tab = start()
   word = helpers.next_words(tab)[0]
-  tab.point_at(
-    test_tabs.css(".screen"),
-    helpers.slab_edges(tab, 0).0 + 8.0,
-    helpers.next_line_y(tab),
-  )
+  tab.point_at(css(".screen"), helpers.slab_edges(tab, 0).0 + 8.0, helpers.next_line_y(tab))
   tab.pointer_down()
   tab.pointer_up()
   wait(150ms)
   tab.press("p")
   tab.press("p")
   wait(2s)
-  expect tab.texts(test_tabs.css(".read text")) == [word]
+  expect tab.texts(css(".read text")) == [word]
 }
 
 test "P neither starts a run nor dismisses a transcript" {
@@ -104,4 +100,36 @@ test "a key that's let go in another window, unreported, isn't still held on ret
   tab.click("Back on air")
   wait(1s)
   expect offset(tab, ".cursor") == (320.0, 240.0)
+}
+
+test "whatever has the pointer or the focus, and whatever is held, one press of Escape pauses" {
+  set_time_limit(3m)
+  tab = start()
+  is_pointer = each(true, false)
+  for position in 1..=tab.count(css("button")) {
+    button = css(".tools button:nth-child({position})")
+    for held in ["x", "shift", "ctrl", "alt"] {
+      tab.key_down(held)
+      tab.hover(css(".screen"))
+      if is_pointer { tab.hover(button) } else { tab.focus(button) }
+      wait(350ms)
+      expect tab.is_visible("LIVE")
+
+      tab.key_down("escape")
+      tab.key_repeat("escape")
+      expect tab.is_visible("Back on air") and not tab.is_visible(role(:tooltip))
+      tab.key_up("escape")
+      tab.key_up(held)
+      tab.press("p")
+    }
+  }
+}
+
+test "Escape resumes a paused run once, however long it's held" {
+  tab = start()
+  tab.press("escape")
+  tab.key_down("escape")
+  expect tab.is_visible("LIVE")
+  tab.key_repeat("escape")
+  expect tab.is_visible("LIVE")
 }

@@ -95,6 +95,9 @@ A *script* is the lines that a run is dealt. It's made from a *seed*, which is a
 - Proved: she stumbles on just the words that don't fit after those that she has said. Each stumble speeds the scroll up, and its speed never drops. A breath follows each finished story, and no other word. The script rises except during a breath, when it moves only if the cursor is low enough to pull it. Only the top edge ends a run, and the cursor never drops below the screen.
 - Only tested: that it speeds up with time, how fast it goes, that the script rises no faster unless it's pulled, that the cursor answers the controls at all, that a story's breath lasts 0.7 s, that the pace is the same from ten frames a second up, and that a stall plays a tenth of a second at most.
 
+**During a run, one press of Escape always pauses.** It closes any tooltip too. In the help, it only closes the help.
+- Only tested: with the pointer or the focus on each of a run's buttons, and with Shift, Ctrl or Alt held.
+
 The controls, the pause, the record, a copy's confirmation, the figures that the page shows and the layout are only tested, the layout in windows from 320 by 256 up, of which the shortest scroll. So is the dialog for a refused clipboard, with a stand-in that refuses, though it's proved that the real clipboard is asked and its answer passed on. The test of leaving the window does so by tabbing out of the page. The tests check what's sent to the speakers, and that the jingles sound and can be stopped, but nobody has listened to them or to her voice.
 
 One rule is checked as the words are read in, when the page is built: a word has one to ten ASCII characters, and no spaces.
@@ -105,4 +108,4 @@ site/src/rules has the rules, with no vars or views: begin at game.stet. In site
 
 The words are in rules/lexicon.stet. Any change to an edition's words, or to rules/writer.stet, changes the scripts that people's links name, and fails the test of the digests. So add an edition, make it `latest_edition`, give it a mark in rules/link.stet and digests of its own, and leave the earlier ones as they are. `words` has every edition's words, so that older links to them still open.
 
-The page uses Stet's look, icons, dialog, toasts, tooltips and shortcuts. Four things do without a part that might have fitted. The steering keys don't go through shortcuts, which doesn't report when a key is let go. The cards and the transcript aren't dialogs, which would shut off the studio and the toolbar while she reads a bulletin back. A result's two bulletins aren't in tabs, which would take a row from a small sheet, and could leave the rival's showing above buttons that copy yours. A copy's confirmation isn't a toast, since those keep one place in the window, where a small page can scroll a button under them, and would stay over the start of the next run.
+The page uses Stet's look, icons, dialog, toasts, tooltips and shortcuts. Five things do without a part that might have fitted. The steering keys don't go through shortcuts, which doesn't report when a key is let go. Nor does the Escape that pauses, which a tooltip would keep from it. The cards and the transcript aren't dialogs, which would shut off the studio and the toolbar while she reads a bulletin back. A result's two bulletins aren't in tabs, which would take a row from a small sheet, and could leave the rival's showing above buttons that copy yours. A copy's confirmation isn't a toast, since those keep one place in the window, where a small page can scroll a button under them, and would stay over the start of the next run.

@@ -19,7 +19,12 @@ with Copier = BrowserCopier {}
 with Speakers = BrowserSpeakers {}
 
 view Page() {
-  <div class="page dark" on.keydown={keys.press(event)} on.keyup={keys.release(event)}>
+  <div
+    class="page dark"
+    on.mount={keys.pause_on_escape()}
+    on.keydown={keys.press(event)}
+    on.keyup={keys.release(event)}
+  >
     <main>
       <header><h1><span>"Ahead of the "</span><b>"Newsreader"</b></h1><Toolbar/></header>
       <Studio/>

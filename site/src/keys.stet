@@ -1,4 +1,5 @@
 // What the keyboard does.
+import browser
 import ./rules/controls { Key }
 import ./show
 import ./toolbar
@@ -10,6 +11,21 @@ table steering_key(code: Str) -> Key? {
   "ArrowRight" => :right
   "KeyD"       => :d
   _            => none
+}
+
+// A tooltip keeps Escape from the page's own handlers, so a run listens for it on the window.
+pub fn pause_on_escape() {
+  window.on_keydown(
+    event => {
+      if event.key != "Escape" or event.repeat or show.phase != :on_air { return }
+      event.prevent_default()
+      show.pause()
+
+      // Otherwise the toolbar would hear the same press, and resume.
+      event.stop_propagation()
+    },
+    capture: true,
+  )
 }
 
 pub fn press(event: KeyEvent) {

@@ -162,6 +162,27 @@ test "in no small window does a copy's confirmation cover a button" {
   in_small_windows(tab, _ => expect_clear_confirmation(tab, "Copy text", "Transcript copied"))
 }
 
+const damaged = "That link’s bulletin is damaged, so she can’t read it."
+
+// A notice is whatever a screen reader is told of, whoever draws it.
+const notices = "[aria-live] > *, [role=alert], [role=status] > *"
+const other_buttons = "button:not(:is({notices}) *)"
+
+test "the notice of a damaged link leaves Go live clear, and goes as the run starts" {
+  set_time_limit(2m)
+  (width, height) = each((375, 548), (320, 480), (667, 320), (390, 664), (1280, 800))
+  tab = test_tabs.open_blank_tab()
+  if each(true, false) { tab.add_touch_screen() }
+  tab.resize(width, height)
+  tab.visit("/?bulletin=5-x")
+  wait(500ms)
+  notice = tab.bounding_box(css(notices, showing: damaged))
+  expect not tab.bounding_boxes(css(other_buttons)).any(button => button.overlaps(notice))
+
+  tab.click("Go live")
+  expect tab.is_visible("LIVE") and not tab.is_visible(damaged)
+}
+
 test "the prompter shows its screen from edge to edge, so no word is cropped" {
   set_time_limit(2m)
   (width, height) = each((1920, 1080), (360, 640), (844, 390))

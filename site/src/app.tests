@@ -183,6 +183,38 @@ test "the notice of a damaged link leaves Go live clear, and goes as the run sta
   expect tab.is_visible("LIVE") and not tab.is_visible(damaged)
 }
 
+fn expect_clear_notices(tab: BrowserTab) {
+  var kept_clear = tab.bounding_boxes(css(other_buttons))
+  if tab.is_visible("LIVE") { kept_clear.push(tab.bounding_box(css(".screen"))) }
+  for notice in tab.bounding_boxes(css(notices)) {
+    expect not kept_clear.any(box => box.overlaps(notice))
+  }
+}
+
+type Trouble = damaged_link | unsaved_before_run | unsaved_in_run | unsaved_after_run
+
+test "in no window does a notice cover a button, or the words of a run" {
+  set_time_limit(4m)
+  trouble = each(Trouble.all)
+  tab = test_tabs.open_blank_tab()
+  if each(true, false) { tab.add_touch_screen() }
+  tab.visit(match trouble {
+    :damaged_link => "/?bulletin=5-x"
+    :unsaved_before_run | :unsaved_in_run => "/"
+    :unsaved_after_run => "/?bulletin={cactus_link}"
+  })
+
+  if trouble == :unsaved_in_run { helpers.press(tab, "Go live") }
+  if trouble != :damaged_link {
+    tab.set_storage_full(true)
+    tab.press("m")
+  }
+
+  wait(500ms)
+  expect_clear_notices(tab)
+  in_small_windows(tab, _ => expect_clear_notices(tab))
+}
+
 test "the prompter shows its screen from edge to edge, so no word is cropped" {
   set_time_limit(2m)
   (width, height) = each((1920, 1080), (360, 640), (844, 390))

@@ -36,7 +36,7 @@ A, S and D go by their position on the keyboard, and P and M by their letter.
 - A word that fits wins from 100 viewers, for ten letters, to 1,000, for one. That's multiplied by your streak, which each finished story raises, up to ×5. A stumble or a missed line ends the streak.
 - The scroll's speed never drops, but it waits for a breath after each story. Only the top edge ends a run, since a cursor that gets low pulls the script up after it.
 - When a run ends, its bulletin goes into the address, so a reload opens it as a link would. Going live again discards it, and a run that's under way isn't kept.
-- A link, whether it's copied or in the address, gives its whole bulletin or none. It begins with how long it is, so one that's cut short shows the title card and a notice that it's damaged.
+- A link, whether it's copied or in the address, gives its whole bulletin or none. It begins with how long it is, so one that's cut short shows the title card and a notice that it's damaged. The notice is just above "Go live" until a run starts, and in a small window it takes the room of the card's picture and its list of keys.
 - Older links, such as `?bulletin=19-pig-weds-nasa-again` and `?bulletin=pig-weds-nasa-again`, have only words. They open and copy on with no challenge, and "–" for each gauge. A cut in one that has no number can go unnoticed.
 - A copy is confirmed for two seconds just above the transcript's buttons, and covers none of them. Starting a run takes the notice away.
 - A transcript or the help that doesn't fit says "More below", until it's scrolled to its end.
@@ -108,4 +108,4 @@ site/src/rules has the rules, with no vars or views: begin at game.stet. In site
 
 The words are in rules/lexicon.stet. Any change to an edition's words, or to rules/writer.stet, changes the scripts that people's links name, and fails the test of the digests. So add an edition, make it `latest_edition`, give it a mark in rules/link.stet and digests of its own, and leave the earlier ones as they are. `words` has every edition's words, so that older links to them still open.
 
-The page uses Stet's look, icons, dialog, toasts, tooltips and shortcuts. Five things do without a part that might have fitted. The steering keys don't go through shortcuts, which doesn't report when a key is let go. Nor does the Escape that pauses, which a tooltip would keep from it. The cards and the transcript aren't dialogs, which would shut off the studio and the toolbar while she reads a bulletin back. A result's two bulletins aren't in tabs, which would take a row from a small sheet, and could leave the rival's showing above buttons that copy yours. A copy's confirmation isn't a toast, since those keep one place in the window, where a small page can scroll a button under them, and would stay over the start of the next run.
+The page uses Stet's look, icons, dialog, tooltips and shortcuts. Five things do without a part that might have fitted. The steering keys don't go through shortcuts, which doesn't report when a key is let go. Nor does the Escape that pauses, which a tooltip would keep from it. The cards and the transcript aren't dialogs, which would shut off the studio and the toolbar while she reads a bulletin back. A result's two bulletins aren't in tabs, which would take a row from a small sheet, and could leave the rival's showing above buttons that copy yours. A copy's confirmation and the notice of a damaged link aren't toasts, since those keep one place in the window, where a small page can scroll a button under them, and would stay over the start of the next run.

@@ -6,7 +6,7 @@ MOST_MS = 1000
 
 # This notes when the page first shows a bulletin or the notice of damage.
 WATCH = """new MutationObserver(() => {
-  const shown = document.querySelector(".sheet, .toast");
+  const shown = document.querySelector(".sheet, .damage");
   if (shown) window.opened ??= { ms: performance.now(), is_shown: shown.matches(".sheet") };
 }).observe(document, { childList: true, subtree: true })"""
 

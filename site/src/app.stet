@@ -1,6 +1,5 @@
 // Ahead of the Newsreader: jump down a runaway teleprompter, and try to make sense.
 import site
-import widgets/toasts
 import widgets/tooltips
 import ./cards { PauseCard, TestCard, TitleCard }
 import ./copier { BrowserCopier, Copier }
@@ -40,7 +39,6 @@ view Page() {
         }
       </section>
     </main>
-    <toasts.ToastList/>
     <tooltips.Tooltips/>
   </div>
 }

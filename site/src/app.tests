@@ -183,6 +183,23 @@ test "the notice of a damaged link leaves Go live clear, and goes as the run sta
   expect tab.is_visible("LIVE") and not tab.is_visible(damaged)
 }
 
+test "every window opens with the whole notice of a damaged link in view, and Go live too" {
+  set_time_limit(4m)
+  tab = test_tabs.open_blank_tab()
+  if each(true, false) { tab.add_touch_screen() }
+  tab.visit("/?bulletin=5-x")
+  expect tab.texts(css("#damage[role=alert]")) == [damaged]
+  expect tab.attribute("Go live", "aria-describedby") == "damage"
+  in_small_windows(tab, height => {
+    // A reload would go back to where the page was scrolled to.
+    tab.visit("/?bulletin={height}-x")
+    expect lies_within(tab, ".pitch", ".prompter") and lies_within(tab, ".controls", ".prompter")
+    for box in [tab.bounding_box(css(".damage")), tab.bounding_box("Go live")] {
+      expect box.y >= 0.0 and box.y + box.height <= F64(height)
+    }
+  })
+}
+
 fn expect_clear_notices(tab: BrowserTab) {
   var kept_clear = tab.bounding_boxes(css(other_buttons))
   if tab.is_visible("LIVE") { kept_clear.push(tab.bounding_box(css(".screen"))) }

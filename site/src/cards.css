@@ -17,6 +17,7 @@ p { margin: 0 }
 .pitch strong { color: var(--amber) }
 .controls { color: var(--dim); font-size: max(0.75rem, 2.3cqw); line-height: 1.8 }
 .keys { display: block }
+.damage { padding: 0.4em 0.8em; background: var(--amber); color: var(--ink); font-size: max(0.9rem, 3.2cqw); font-weight: 700; line-height: 1.25 }
 
 button { flex: none; height: 2.6em; padding-inline: 2.4em; font-size: max(1rem, 3.4cqw); font-weight: 800 }
 
@@ -49,6 +50,13 @@ text { fill: var(--ink); font: 700 40px var(--font-prompter) }
   75%, 88% { translate: 370px 256px; opacity: 1 }
   92% { translate: 370px 256px; opacity: 0 }
   94% { translate: 116px 30px; opacity: 0 }
+}
+
+/* A small card makes room for the notice. */
+@media (max-height: 40rem) {
+  @container (max-width: 22rem) {
+    .cover:has(.damage) :is(svg, .keys) { display: none }
+  }
 }
 
 @media (hover: none) {

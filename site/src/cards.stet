@@ -10,7 +10,20 @@ pub view TitleCard() {
       <strong>"She reads out every word you land on,"</strong>
       " so make a sentence, or she’ll stumble and the scroll will speed up."
     </p>
-    <button class="primary" autofocus on.click={show.go_live()}>"Go live"</button>
+    if show.is_link_damaged {
+      <p id="damage" class="damage" role="alert">
+        "That link’s bulletin is damaged, so she can’t read it."
+      </p>
+    }
+    // A screen reader may miss an alert that comes as the page loads, so the button has it too.
+    <button
+      class="primary"
+      autofocus
+      aria-describedby={if show.is_link_damaged { some("damage") } else { none }}
+      on.click={show.go_live()}
+    >
+      "Go live"
+    </button>
     <p class="controls">
       "Click or tap a word to jump to it."
       <span class="keys">

@@ -1,7 +1,6 @@
 // The state of the page: the run that's being played, and the loop that drives it.
 import router
 import storage
-import widgets/toasts
 import ./delivery
 import ./playback
 import ./rules/controls { Controls, Key }
@@ -30,6 +29,7 @@ pub live is_record = @record_set == @best_audience
 // The link that was in the address as the page loaded: a friend's, or the player's own from
 // before a reload. It lasts until the player goes live.
 pub var received: Link? = none
+pub var is_link_damaged = false
 
 // The run to beat, from the start of a challenge until the player leaves its result.
 pub var rival: Recording? = none
@@ -41,11 +41,7 @@ pub live aired = playback.so_far else @spoken
 
 task open_link {
   @received = link.decode(router.query("bulletin") else return)
-  if @received is none {
-    toasts.show("That link’s bulletin is damaged, so she can’t read it.", kind: :warning)
-  } else {
-    @phase = :off_air
-  }
+  if @received is none { @is_link_damaged = true } else { @phase = :off_air }
 }
 
 // What a link to the bulletin on the sheet carries.

@@ -39,6 +39,7 @@ A, S and D go by their position on the keyboard, and P and M by their letter.
 - A link, whether it's copied or in the address, gives its whole bulletin or none. It begins with how long it is, so one that's cut short shows the title card and a notice that it's damaged. The notice is just above "Go live" until a run starts, and in a small window it takes the room of the card's picture and its list of keys.
 - Older links, such as `?bulletin=19-pig-weds-nasa-again` and `?bulletin=pig-weds-nasa-again`, have only words. They open and copy on with no challenge, and "–" for each gauge. A cut in one that has no number can go unnoticed.
 - A copy is confirmed for two seconds just above the transcript's buttons, and covers none of them. Starting a run takes the notice away.
+- If the browser won't save the record or the sound, a notice says so across the top of the studio, until it's dismissed. A window that's too short for the page scrolls to it.
 - A transcript or the help that doesn't fit says "More below", until it's scrolled to its end.
 - The browser keeps your largest audience, and whether the sound is on. Her voice is the browser's own, and where there's none, her words are still shown.
 
@@ -97,6 +98,9 @@ A *script* is the lines that a run is dealt. It's made from a *seed*, which is a
 
 **During a run, one press of Escape always pauses.** It closes any tooltip too. In the help, it only closes the help.
 - Only tested: with the pointer or the focus on each of a run's buttons, and with Shift, Ctrl or Alt held.
+
+**No notice covers a button, or the words of a run.**
+- Only tested, in 25 small windows and a large one: the notices of a damaged link, of a copy, and of a failed save.
 
 The controls, the pause, the record, a copy's confirmation, the figures that the page shows and the layout are only tested, the layout in windows from 320 by 256 up, of which the shortest scroll. So is the dialog for a refused clipboard, with a stand-in that refuses, though it's proved that the real clipboard is asked and its answer passed on. The test of leaving the window does so by tabbing out of the page. The tests check what's sent to the speakers, and that the jingles sound and can be stopped, but nobody has listened to them or to her voice.
 

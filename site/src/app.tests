@@ -230,6 +230,20 @@ test "in no window does a notice cover a button, or the words of a run" {
   wait(500ms)
   expect_clear_notices(tab)
   in_small_windows(tab, _ => expect_clear_notices(tab))
+  expect tab.is_visible("LIVE") == (trouble == :unsaved_in_run)
+}
+
+test "a record that can't be saved is reported in the studio, until that's dismissed" {
+  set_time_limit(2m)
+  tab = helpers.start()
+  tab.resize(320, 454)
+  tab.set_storage_full(true)
+  _ = helpers.land_on(tab, [:noun, :adjective])
+  helpers.finish(tab)
+  expect tab.has_text(css(notices), "couldn't be saved") and lies_within(tab, notices, ".studio")
+  expect_clear_notices(tab)
+  tab.click("Dismiss")
+  expect tab.count(css(notices)) == 0
 }
 
 test "the prompter shows its screen from edge to edge, so no word is cropped" {

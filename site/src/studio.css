@@ -32,3 +32,7 @@ svg { width: 100%; height: 100% }
 }
 
 .lamp.lit { background: var(--news-red) }
+
+.notices { position: absolute; inset: 0 0 auto; background: var(--amber); color: var(--ink); font-size: 0.9rem; font-weight: 700; line-height: 1.25 }
+.notices :global([role]) { display: flex; align-items: center; justify-content: space-between; gap: 0.8em; padding: 0.3em 0.8em }
+.notices :global(button) { flex: none }

@@ -1,4 +1,5 @@
 // The broadcast, as the viewers at home see it.
+import notices { Notices }
 import ./captions { Headline, Inset, Ticker }
 import ./delivery
 import ./newsreader { Mood, Newsreader }
@@ -49,6 +50,8 @@ pub view Studio() {
     <p class="lamp" class.lit={show.phase == :on_air}>
       if playback.so_far is none { {lamp_text(show.phase)} } else { "REPLAY" }
     </p>
+    // Stet's own notices, such as that a save failed, would otherwise lie over the prompter.
+    <div class="notices"><Notices/><Notices status/></div>
   </section>
 }
 

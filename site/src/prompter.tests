@@ -216,6 +216,24 @@ test "a double click on Go live doesn't aim at the word that's under the button"
   expect tab.is_visible("LIVE") and tab.count(css(".aim")) == 0
 }
 
+test "a click just after a key starts or resumes a run lands on its word" {
+  set_time_limit(2m)
+  tab = open_tab("/")
+  if each(some("p"), some("escape"), some("enter"), none) is some(resume) {
+    helpers.press(tab, "Go live")
+    tab.press("p")
+    tab.press(resume)
+  } else {
+    tab.press("enter")
+  }
+
+  wait(150ms)
+  word = tab.texts(css(".suggested text"))[0]
+  (left, right) = slab_edges(tab, next_words(tab).find(word) else panic("it's not on the line"))
+  jump_at(tab, (left + right) / 2.0)
+  expect tab.texts(css(".read text, .bubble text")) == [word, word]
+}
+
 test "a right click doesn't aim" {
   tab = start()
   tab.point_at(css(".screen"), slab_edges(tab, 1).0, next_line_y(tab))

@@ -1,6 +1,6 @@
 import test_tabs { BrowserTab, css, open_tab, wait }
 import ./helpers { jump_at, land_on, next_line_y, next_words, slab_edges, start }
-import ./rules/helpers as rule_helpers { link_opening_with, new_words }
+import ./rules/helpers as rule_helpers { cactus_link, link_opening_with, new_words }
 
 with test_tabs
 
@@ -232,6 +232,75 @@ test "a click just after a key starts or resumes a run lands on its word" {
   (left, right) = slab_edges(tab, next_words(tab).find(word) else panic("it's not on the line"))
   jump_at(tab, (left + right) / 2.0)
   expect tab.texts(css(".read text, .bubble text")) == [word, word]
+}
+
+test "a double click on Go live or Back on air leaves nothing marked or said" {
+  tab = open_tab("/")
+  for button in ["Go live", "Back on air"] {
+    tab.hover(button)
+    for _ in 0..2 {
+      tab.pointer_down()
+      tab.pointer_up()
+      wait(120ms)
+    }
+
+    expect tab.is_visible("LIVE") and tab.count(css(".aim")) == 0
+    wait(1s)
+    expect tab.count(css(".read, .bubble")) == 0
+    tab.press("p")
+  }
+}
+
+type Press = enter | space | click | tap
+
+// Whether a click or a tap that comes 0.12 s later marks a line. The line is far enough down that
+// the cursor stays where it is.
+fn is_answered_after(tab: BrowserTab, button: Str, press: Press, y: F64 = 600.0) -> Bool {
+  match press {
+    :enter | :space => tab.press_in(button, press.name)
+    :click => tab.click(button)
+    :tap => tab.tap(button)
+  }
+
+  wait(120ms)
+  marks = tab.count(css(".aim"))
+  if press is :space | :tap {
+    tab.finger_down(css(".screen"), 320.0, y)
+    tab.finger_up()
+  } else {
+    tab.point_at(css(".screen"), 320.0, y)
+    tab.pointer_down()
+    tab.pointer_up()
+  }
+
+  expect tab.is_visible("LIVE")
+  tab.count(css(".aim")) > marks
+}
+
+test "whichever button goes on air, the screen answers at once just if a key pressed it" {
+  set_time_limit(3m)
+  press = each(Press.all)
+  is_key = press is :enter | :space
+  tab = open_tab("/?bulletin={cactus_link}")
+  expect is_answered_after(tab, "Make your own", press) == is_key
+  tab.visit("/")
+  expect is_answered_after(tab, "Go live", press) == is_key
+  tab.press("p")
+  expect is_answered_after(tab, "Back on air", press, y: 500.0) == is_key
+
+  tab.visit("/?bulletin={cactus_link}")
+  expect is_answered_after(tab, "Beat 4,800 viewers", press) == is_key
+  for button in ["Try again", "Go live again"] {
+    helpers.finish(tab)
+    expect is_answered_after(tab, button, press) == is_key
+  }
+}
+
+test "a key that resumes a run ends the wait that a click began" {
+  tab = open_tab("/")
+  tab.click("Go live")
+  tab.press("p")
+  expect is_answered_after(tab, "Back on air", :enter)
 }
 
 test "a right click doesn't aim" {

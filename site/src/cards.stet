@@ -1,6 +1,6 @@
 // The cards that cover the prompter before a run, in a pause, and as it ends.
 import widgets/shortcuts { KeyCaps }
-import ./show
+import ./show { Press }
 
 pub view TitleCard() {
   <div class="cover">
@@ -20,7 +20,7 @@ pub view TitleCard() {
       class="primary"
       autofocus
       aria-describedby={if show.is_link_damaged { some("damage") } else { none }}
-      on.click={show.go_live()}
+      on.click={show.go_live(Press.of(event))}
     >
       "Go live"
     </button>
@@ -58,7 +58,7 @@ view Demonstration() {
 pub view PauseCard() {
   <div class="cover">
     <h2>"We’ll be right back"</h2>
-    <button class="primary" autofocus on.click={show.go_live()}>"Back on air"</button>
+    <button class="primary" autofocus on.click={show.go_live(Press.of(event))}>"Back on air"</button>
   </div>
 }
 

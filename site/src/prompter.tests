@@ -251,20 +251,20 @@ test "a double click on Go live or Back on air leaves nothing marked or said" {
   }
 }
 
-type Press = enter | space | click | tap
+type Gesture = enter | space | click | tap
 
 // Whether a click or a tap that comes 0.12 s later marks a line. The line is far enough down that
 // the cursor stays where it is.
-fn is_answered_after(tab: BrowserTab, button: Str, press: Press, y: F64 = 600.0) -> Bool {
-  match press {
-    :enter | :space => tab.press_in(button, press.name)
+fn is_answered_after(tab: BrowserTab, button: Str, gesture: Gesture, y: F64 = 600.0) -> Bool {
+  match gesture {
+    :enter | :space => tab.press_in(button, gesture.name)
     :click => tab.click(button)
     :tap => tab.tap(button)
   }
 
   wait(120ms)
   marks = tab.count(css(".aim"))
-  if press is :space | :tap {
+  if gesture is :space | :tap {
     tab.finger_down(css(".screen"), 320.0, y)
     tab.finger_up()
   } else {
@@ -279,20 +279,20 @@ fn is_answered_after(tab: BrowserTab, button: Str, press: Press, y: F64 = 600.0)
 
 test "whichever button goes on air, the screen answers at once just if a key pressed it" {
   set_time_limit(3m)
-  press = each(Press.all)
-  is_key = press is :enter | :space
+  gesture = each(Gesture.all)
+  is_key = gesture is :enter | :space
   tab = open_tab("/?bulletin={cactus_link}")
-  expect is_answered_after(tab, "Make your own", press) == is_key
+  expect is_answered_after(tab, "Make your own", gesture) == is_key
   tab.visit("/")
-  expect is_answered_after(tab, "Go live", press) == is_key
+  expect is_answered_after(tab, "Go live", gesture) == is_key
   tab.press("p")
-  expect is_answered_after(tab, "Back on air", press, y: 500.0) == is_key
+  expect is_answered_after(tab, "Back on air", gesture, y: 500.0) == is_key
 
   tab.visit("/?bulletin={cactus_link}")
-  expect is_answered_after(tab, "Beat 4,800 viewers", press) == is_key
+  expect is_answered_after(tab, "Beat 4,800 viewers", gesture) == is_key
   for button in ["Try again", "Go live again"] {
     helpers.finish(tab)
-    expect is_answered_after(tab, button, press) == is_key
+    expect is_answered_after(tab, button, gesture) == is_key
   }
 }
 

@@ -49,20 +49,28 @@ pub fn link_text() -> Text { link.encode(@received else :challenge(Recording.of(
 
 fn new_run() -> Game { Game(Seed.latest(Random.below(1_000_000_000))) }
 
-pub fn go_live() {
+// What started or resumed a run.
+pub type Press = key | pointer
+
+// Enter and Space send a button a click too, but one with no count.
+pub fn Press.of(click: PointerEvent) -> Press {
+  if click.click_count == 0 { :key } else { :pointer }
+}
+
+pub fn go_live(press: Press) {
   if @phase == :off_air { reset(none) }
-  go_on_air()
+  go_on_air(press)
 }
 
-pub fn challenge(recorded: Recording) {
+pub fn challenge(recorded: Recording, press: Press) {
   reset(recorded)
-  go_on_air()
+  go_on_air(press)
 }
 
-fn go_on_air() {
+fn go_on_air(press: Press) {
   if @phase != :paused { delivery.open_programme() }
   @phase = :on_air
-  ignore_clicks()
+  if press == :pointer { ignore_clicks() } else { ignore_clicks.stop() }
 }
 
 // The run gets nothing from its rival but the seed.

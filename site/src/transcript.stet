@@ -8,7 +8,7 @@ import ./more_below { MoreBelow }
 import ./rules/bulletin { Bulletin }
 import ./rules/recording { Recording }
 import ./rules/rivalry
-import ./show
+import ./show { Press }
 import ./playback
 
 // The sheet takes the focus, and not a button, so that one last jump can't throw it away unread.
@@ -117,7 +117,7 @@ view NextRun() {
 
   <div class="next-run">
     if @offered is some(recorded) {
-      <button class="primary" on.click={show.challenge(recorded)}>
+      <button class="primary" on.click={show.challenge(recorded, Press.of(event))}>
         if show.received is none {
           "Try again"
         } else {
@@ -125,7 +125,7 @@ view NextRun() {
         }
       </button>
     }
-    <button class.primary={@offered is none} on.click={show.go_live()}>
+    <button class.primary={@offered is none} on.click={show.go_live(Press.of(event))}>
       if show.received is none { "Go live again" } else { "Make your own" }
     </button>
   </div>

@@ -1,5 +1,6 @@
-import test_tabs { css, wait }
+import test_tabs { BrowserTab, becomes_true, css, open_tab, wait }
 import ./helpers { offset, start }
+import ./rules/helpers as rule_helpers { link_of_size }
 
 with test_tabs
 
@@ -77,7 +78,7 @@ test "a key that's pressed with Ctrl, Alt or Meta is left to the browser" {
 }
 
 test "keys that are pressed before the run don't carry into it" {
-  tab = test_tabs.open_tab("/")
+  tab = open_tab("/")
   tab.press("down")
   tab.click("Go live")
   wait(1s)
@@ -89,7 +90,7 @@ test "a jump that comes too late doesn't turn the sound back on" {
   tab = start()
   tab.click("Turn sound off")
   tab.set_frame_rate(10)
-  expect test_tabs.becomes_true(30s, () => tab.is_visible("OFF AIR"))
+  expect becomes_true(30s, () => tab.is_visible("OFF AIR"))
   tab.press("space")
   expect tab.is_visible("Turn sound on")
 }
@@ -99,7 +100,7 @@ test "from a run to its transcript, no key that moves the cursor presses a butto
   tab = start()
   tab.set_frame_rate(10)
   tab.focus(each("Pause", "Turn sound off", "How to play"))
-  expect test_tabs.becomes_true(30s, () => offset(tab, ".script").1 < -230.0)
+  expect becomes_true(30s, () => offset(tab, ".script").1 < -230.0)
 
   // A jump from this high ends the run, and then the test card is up for 1.4 s.
   for _ in 0..6 {
@@ -109,4 +110,49 @@ test "from a run to its transcript, no key that moves the cursor presses a butto
   }
 
   expect tab.is_visible("Tonight’s bulletin")
+}
+
+// How far the transcript is scrolled from its top.
+fn scrolled(tab: BrowserTab) -> F64 {
+  tab.bounding_box(css(".stories")).y - tab.bounding_box(css(".stories > :first-child")).y
+}
+
+fn is_in_view(tab: BrowserTab, story: Str) -> Bool {
+  tab.bounding_box(css(story)).overlaps(tab.bounding_box(css(".stories")))
+}
+
+test "the keys scroll a link's long transcript as soon as it shows" {
+  tab = open_tab("/?bulletin={link_of_size(150)}")
+  tab.resize(390, 700)
+  wait(1s)
+  expect scrolled(tab) == 0.0 and becomes_true(2s, () => tab.is_visible("More below"))
+  tab.press("down")
+  expect becomes_true(2s, () => 0.0 < scrolled(tab) <= 50.0)
+  tab.press("pagedown")
+  expect becomes_true(2s, () => scrolled(tab) > 150.0) and tab.is_visible("More below")
+  tab.press("end")
+  expect becomes_true(2s, () => not tab.is_visible("More below"))
+  expect is_in_view(tab, ".stories p:last-of-type")
+  tab.press("home")
+  expect becomes_true(2s, () => scrolled(tab) == 0.0)
+}
+
+test "late jumps leave a challenge's result alone, and End then shows the rival's last story" {
+  set_time_limit(2m)
+  tab = helpers.take_challenge("/?bulletin={link_of_size(150)}")
+  tab.resize(390, 700)
+  helpers.follow(tab, "ZEUS BANS")
+  tab.set_frame_rate(10)
+  expect becomes_true(30s, () => tab.is_visible("OFF AIR"))
+
+  // The test card is up for 1.4 s of this.
+  for _ in 0..13 {
+    for key in ["space", "down"] { tab.press(key) }
+    expect tab.is_visible("OFF AIR")
+    wait(200ms)
+  }
+
+  expect tab.is_visible(css(".verdict")) and tab.is_visible("Play it back") and tab.copied() is none
+  tab.press("end")
+  expect becomes_true(2s, () => is_in_view(tab, ".theirs p:last-child"))
 }

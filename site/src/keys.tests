@@ -156,3 +156,52 @@ test "late jumps leave a challenge's result alone, and End then shows the rival'
   tab.press("end")
   expect becomes_true(2s, () => is_in_view(tab, ".theirs p:last-child"))
 }
+
+fn expect_keys_to_scroll(tab: BrowserTab) {
+  expect scrolled(tab) == 0.0
+  for (onward, back) in [("down", "up"), ("pagedown", "pageup"), ("end", "home")] {
+    tab.press(onward)
+    expect becomes_true(2s, () => scrolled(tab) > 0.0)
+    tab.press(back)
+    expect becomes_true(2s, () => scrolled(tab) == 0.0)
+  }
+}
+
+test "whatever has been pressed on a transcript, each key still scrolls it" {
+  set_time_limit(2m)
+  tab = open_tab("/?bulletin={link_of_size(150)}")
+  tab.resize(390, 700)
+  wait(1s)
+  for target in [css(".tally"), "Play it back", "Copy link", "Turn sound off", "How to play"] {
+    tab.click(target)
+    if tab.is_visible("Got it") { tab.click("Got it") }
+    expect_keys_to_scroll(tab)
+  }
+
+  tab.focus("Copy text")
+  expect_keys_to_scroll(tab)
+  expect tab.is_focused("Copy text")
+}
+
+test "each key scrolls a run's transcript, even one that came up behind the help" {
+  set_time_limit(3m)
+  tab = start()
+  tab.resize(320, 454)
+  for _ in 0..4 { _ = helpers.tell_story(tab) }
+  tab.set_frame_rate(10)
+  expect becomes_true(30s, () => tab.is_visible("OFF AIR"))
+  reads_help = each(false, true)
+  if reads_help { tab.press("?") }
+  wait(3s)
+  if reads_help { tab.press("escape") }
+  expect_keys_to_scroll(tab)
+}
+
+test "a key that the transcript has no room for scrolls a page that's taller than its window" {
+  tab = open_tab("/?bulletin={link_of_size(150)}")
+  tab.resize(320, 256)
+  tab.focus("Make your own")
+  expect tab.bounding_box(css("h1")).y < 0.0
+  tab.press("home")
+  expect becomes_true(2s, () => tab.bounding_box(css("h1")).y >= 0.0)
+}

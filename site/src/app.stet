@@ -20,7 +20,7 @@ with Speakers = BrowserSpeakers {}
 view Page() {
   <div
     class="page dark"
-    on.mount={keys.pause_on_escape()}
+    on.mount={keys.listen_for_escape()}
     on.keydown={keys.press(event)}
     on.keyup={keys.release(event)}
   >

@@ -14,18 +14,17 @@ table steering_key(code: Str) -> Key? {
 }
 
 // A tooltip keeps Escape from the page's own handlers, so a run listens for it on the window.
-pub fn pause_on_escape() {
-  window.on_keydown(
-    event => {
-      if event.key != "Escape" or event.repeat or show.phase != :on_air { return }
-      event.prevent_default()
-      show.pause()
+pub fn listen_for_escape() {
+  window.on_keydown(event => pause_on_escape(event), capture: true)
+}
 
-      // Otherwise the toolbar would hear the same press, and resume.
-      event.stop_propagation()
-    },
-    capture: true,
-  )
+fn pause_on_escape(event: KeyboardEvent) {
+  if event.key != "Escape" or event.repeat or show.phase != :on_air { return }
+  event.prevent_default()
+  show.pause()
+
+  // Otherwise the toolbar would hear the same press, and resume.
+  event.stop_propagation()
 }
 
 pub fn press(event: KeyEvent) {

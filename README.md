@@ -24,6 +24,7 @@ It's a web page of HTML and SVG, written in Stet. Stet's pages are experimental,
 | Pause | P or Escape. Leaving the window pauses too |
 | Turn the sound on or off | M |
 | Read the help | ? |
+| Scroll a transcript | ↓, ↑, Page Down, Page Up, End or Home, wherever the focus is |
 
 A, S and D go by their position on the keyboard, and P and M by their letter.
 
@@ -102,6 +103,9 @@ A *script* is the lines that a run is dealt. It's made from a *seed*, which is a
 
 **No notice covers a button, or the words of a run.**
 - Only tested, in 25 small windows and a large one: the notices of a damaged link, of a copy, and of a failed save.
+
+**No key that moves the cursor presses a button as a run ends,** so a late jump never throws a transcript away.
+- Only tested: with each of those keys, from before the end until the transcript shows, whichever button had the focus.
 
 The controls, the pause, the record, a copy's confirmation, the figures that the page shows and the layout are only tested, the layout in windows from 320 by 256 up, of which the shortest scroll. So is the dialog for a refused clipboard, with a stand-in that refuses, though it's proved that the real clipboard is asked and its answer passed on. The test of leaving the window does so by tabbing out of the page. The tests check what's sent to the speakers, and that the jingles sound and can be stopped, but nobody has listened to them or to her voice.
 

@@ -3,6 +3,7 @@ import browser
 import ./rules/controls { Key }
 import ./show
 import ./toolbar
+import ./transcript
 
 // These go by the physical key, so A, S and D are in the same places on any layout.
 table steering_key(code: Str) -> Key? {
@@ -29,10 +30,12 @@ fn pause_on_escape(event: KeyboardEvent) {
 
 pub fn press(event: KeyEvent) {
   toolbar.press(event)
+  if event.ctrl or event.meta or event.alt { return }
+  if show.phase == :off_air and not event.shift { transcript.scroll(event) }
 
   // The test card soaks up the last keys of a run, or Space would press the button that has the
   // focus.
-  if show.phase is not :on_air | :cut_off or event.ctrl or event.meta or event.alt { return }
+  if show.phase is not :on_air | :cut_off { return }
   if steering_key(event.code) is some(key) {
     event.prevent_default()
     show.hold(key)

@@ -20,7 +20,7 @@ pub view Transcript(spoken: Bulletin) {
       <Record/>
       if show.rival is some(rival) { <Verdict rival={rival}/> }
     </header>
-    <div class="stories" tabindex="0" role="group" aria-label="What she said">
+    <div id="stories" class="stories" tabindex="0" role="group" aria-label="What she said">
       <Stories spoken={spoken}/>
       if spoken.said.is_empty() {
         <em>"Dead air. Jump down to a word, and she’ll have something to say."</em>
@@ -30,6 +30,27 @@ pub view Transcript(spoken: Bulletin) {
     </div>
     <Buttons spoken={spoken}/>
   </article>
+}
+
+// The browser's keys would scroll the stories only while those had the focus.
+pub fn scroll(event: KeyEvent) {
+  stories = document.get_element_by_id("stories") else return
+  (line, page) = (40, stories.client_height * 7 / 8)
+  distance = match event.key {
+    "ArrowDown" => line
+    "ArrowUp" => -line
+    "PageDown" => page
+    "PageUp" => -page
+    "End" => stories.scroll_height
+    "Home" => -stories.scroll_height
+    else => return
+  }
+
+  before = stories.scroll_top
+  stories.scroll_by(0, distance)
+
+  // A key that they have no room for is left to scroll the page.
+  if stories.scroll_top != before { event.prevent_default() }
 }
 
 view Stories(spoken: Bulletin) {

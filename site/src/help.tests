@@ -1,5 +1,6 @@
-import test_tabs { css, open_tab }
-import ./rules/helpers { bulletin_of }
+import test_tabs { css, open_tab, wait }
+import ./helpers { offset, start }
+import ./rules/helpers as rule_helpers { bulletin_of }
 
 test "each example is a whole sentence, in the game's own words and grammar" with test_tabs {
   tab = open_tab("/")
@@ -15,4 +16,25 @@ test "the help explains challenges" with test_tabs {
   tab = open_tab("/")
   tab.click("How to play")
   expect tab.is_visible("Challenges") and tab.has_text(css(".help"), "on the same script")
+}
+
+test "after the help, Enter or Space resumes the run, and doesn't jump" with test_tabs {
+  set_time_limit(2m)
+  tab = start()
+  if each(true, false) { tab.press("?") } else { tab.click("How to play") }
+  if each(true, false) { tab.press("escape") } else { tab.click("Got it") }
+  expect not tab.is_visible("Got it") and tab.is_focused("Back on air")
+  tab.press(each("enter", "space"))
+  wait(1s)
+  expect tab.is_visible("LIVE") and offset(tab, ".cursor") == (320.0, 240.0)
+}
+
+test "closing the help neither starts a run nor dismisses a transcript" with test_tabs {
+  (address, shown) =
+    each(("/", "Go live"), ("/?bulletin=pig-weds-nasa-again", "Tonight’s bulletin"))
+  tab = open_tab(address)
+  tab.click("How to play")
+  if each(true, false) { tab.press("escape") } else { tab.click("Got it") }
+  wait(1s)
+  expect not tab.is_visible("Got it") and tab.is_visible(shown) and tab.is_focused("How to play")
 }

@@ -38,3 +38,44 @@ test "closing the help neither starts a run nor dismisses a transcript" with tes
   wait(1s)
   expect not tab.is_visible("Got it") and tab.is_visible(shown) and tab.is_focused("How to play")
 }
+
+// Space isn't a way in, since during a run it jumps.
+type Opening = question_mark | click | enter
+type Closing = escape | click | enter | space | outside
+
+test "however the help is opened and closed, Back on air is left with the focus" with test_tabs {
+  set_time_limit(3m)
+  tab = start()
+  was_paused = each(false, true)
+  for opening in Opening.all {
+    for closing in Closing.all {
+      if was_paused { tab.press("p") }
+      match opening {
+        :question_mark => tab.press("?")
+        :click => tab.click("How to play")
+        :enter => tab.press_in("How to play", "enter")
+      }
+
+      match closing {
+        :click => tab.click("Got it")
+        :outside => {
+          tab.point_at(css("dialog"), -20.0, 20.0)
+          tab.pointer_down()
+          tab.pointer_up()
+        }
+        // A key that's held a little too long mustn't go on to resume the run.
+        :escape | :enter | :space => {
+          tab.focus("Got it")
+          tab.key_down(closing.name)
+          tab.key_repeat(closing.name)
+          tab.key_up(closing.name)
+        }
+      }
+
+      wait(500ms)
+      expect not tab.is_visible("Got it") and tab.is_focused("Back on air")
+      tab.press("enter")
+      expect tab.is_visible("LIVE")
+    }
+  }
+}

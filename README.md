@@ -29,6 +29,7 @@ It's a web page of HTML and SVG, written in Stet. Stet's pages are experimental,
 A, S and D go by their position on the keyboard, and P and M by their letter.
 
 - When a key starts or resumes a run, a click or a tap counts at once. When a click or a tap does, the screen takes none for 0.3 s, so that the second half of a double click isn't a jump.
+- The help pauses a run. However it's closed, the run stays paused, and "Back on air" has the focus, so Enter or Space resumes it.
 - The grammar is that of headlines: who, does what, to whom, and a word such as AGAIN. that ends the sentence. It's written out at the top of [grammar.stet](site/src/rules/grammar.stet). It's narrower than English, so a noun can't follow a noun, and each word has one part of speech.
 - GIANT, ROGUE, ROYAL, SENIOR, RUNAWAY and BELOVED read as nouns too, so the prompter never offers them. A link may still have them, and there they're adjectives.
 - Going live deals the second edition of the words, which has sixteen more than the first, such as FLAMINGO and SIDEWAYS., and no TODDLER.

@@ -58,7 +58,7 @@ view Demonstration() {
 pub view PauseCard() {
   <div class="cover">
     <h2>"We’ll be right back"</h2>
-    <button class="primary" autofocus on.click={show.go_live(Press.of(event))}>
+    <button id="back-on-air" class="primary" autofocus on.click={show.go_live(Press.of(event))}>
       "Back on air"
     </button>
   </div>

@@ -32,6 +32,12 @@ fn perform(chosen: Action) {
   }
 }
 
+// A dialog gives the focus back to whatever had it before, which was before the pause too.
+fn close_help() {
+  @shows_help = false
+  if show.phase == :paused { Window.focus("back-on-air") }
+}
+
 pub view Toolbar() {
   <div class="tools">
     <Tool label="Pause" keys="P" disabled={show.phase != :on_air} on.click={perform(:pause)}>
@@ -48,7 +54,7 @@ pub view Toolbar() {
       <Icon name={icons.circle_question_mark}/>
     </Tool>
   </div>
-  if @shows_help { <Help on.close={@shows_help = false}/> }
+  if @shows_help { <Help on.close={close_help()}/> }
 }
 
 view Tool(label: Str, keys: Str, children: view(), ...button) {

@@ -79,3 +79,10 @@ test "however the help is opened and closed, Back on air is left with the focus"
     }
   }
 }
+
+test "a double click on Got it leaves Back on air with the focus too" with test_tabs {
+  tab = start()
+  tab.press("?")
+  tab.double_click("Got it")
+  expect not tab.is_visible("Got it") and tab.is_focused("Back on air")
+}

@@ -23,6 +23,7 @@ view Page() {
     on.mount={keys.listen_for_escape()}
     on.keydown={keys.press(event)}
     on.keyup={keys.release(event)}
+    on.mousedown={toolbar.keep_focus(event)}
   >
     <main>
       <header><h1><span>"Ahead of the "</span><b>"Newsreader"</b></h1><Toolbar/></header>

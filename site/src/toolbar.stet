@@ -38,6 +38,11 @@ fn close_help() {
   if show.phase == :paused { Window.focus("back-on-air") }
 }
 
+// The second half of a double click on "Got it" would take that focus away again.
+pub fn keep_focus(press: PointerEvent) {
+  if press.click_count > 1 and show.phase == :paused and not @shows_help { press.prevent_default() }
+}
+
 pub view Toolbar() {
   <div class="tools">
     <Tool label="Pause" keys="P" disabled={show.phase != :on_air} on.click={perform(:pause)}>

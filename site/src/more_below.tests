@@ -46,3 +46,25 @@ test "the help has the sign too, where it doesn't fit" {
   tab.scroll_by(css("dialog"), 0.0, 5000.0)
   expect becomes_true(2s, () => not tab.is_visible("More below"))
 }
+
+test "the help's sign never lies over Got it" {
+  set_time_limit(2m)
+  tab = test_tabs.open_blank_tab()
+  if each(true, false) { tab.add_touch_screen() }
+  tab.resize(700, 600)
+  tab.visit("/")
+  tab.click("How to play")
+  wait(500ms)
+  button_top = tab.bounding_box("Got it").y.to_int() else panic("that isn't a number")
+  var signs = 0
+  for step in 0..10 {
+    tab.resize(700, button_top + 10 * step)
+    wait(500ms)
+    if not is_signed(tab, "dialog") { continue }
+    signs += 1
+    expect not tab.bounding_box(css(".more span")).overlaps(tab.bounding_box("Got it"))
+  }
+
+  // The windows run from one that cuts the button off to one that has room for it.
+  expect 0 < signs < 10
+}

@@ -40,6 +40,7 @@ A, S and D go by their position on the keyboard, and P and M by their letter.
 - The scroll's speed never drops, but it waits for a breath after each story. Only the top edge ends a run, since a cursor that gets low pulls the script up after it.
 - When a run ends, its bulletin goes into the address, so a reload opens it as a link would. Going live again discards it, and a run that's under way isn't kept.
 - A link, whether it's copied or in the address, gives its whole bulletin or none. It begins with how long it is, so one that's cut short shows the title card and a notice that it's damaged. The notice is just above "Go live" until a run starts, and in a small window it takes the room of the card's picture and its list of keys.
+- A link passes 2,000 characters at about 270 words, and copying it gives no warning. If a chat app cuts it there, it's damaged.
 - Older links, such as `?bulletin=19-pig-weds-nasa-again` and `?bulletin=pig-weds-nasa-again`, have only words. They open and copy on with no challenge, and "–" for each gauge. A cut in one that has no number can go unnoticed.
 - A copy is confirmed for two seconds just above the transcript's buttons, and covers none of them. Starting a run takes the notice away.
 - If the browser won't save the record or the sound, a notice says so across the top of the studio, until it's dismissed. A window that's too short for the page scrolls to it.
@@ -103,7 +104,7 @@ A *script* is the lines that a run is dealt. It's made from a *seed*, which is a
 - Only tested: with the pointer or the focus on each of a run's buttons, and with Shift, Ctrl or Alt held.
 
 **No notice covers a button, or the words of a run.**
-- Only tested, in 25 small windows and a large one: the notices of a damaged link, of a copy, and of a failed save.
+- Only tested, in 25 small windows and a large one: the notices of a damaged link, of a copy, and of a failed save. The help's "More below" is tested at ten heights, around the one that just fits it.
 
 **No key that moves the cursor presses a button as a run ends,** so a late jump never throws a transcript away.
 - Only tested: with each of those keys, from before the end until the transcript shows, whichever button had the focus.

@@ -46,3 +46,7 @@ Each of these was seen. README.md allows the first two. The first review's seven
 2. **Should P and M work on a keyboard with no Latin letters?** With the keys that a Russian layout sends, P doesn't pause and M doesn't turn the sound off. Escape still pauses.
 3. **Should ↓ scroll a long transcript as soon as it shows?** It says "More below", but ↓, Page Down and End do nothing until Tab has been pressed once.
 4. **Should Enter resume a run after the help?** It does after a plain pause. But press ? during a run and then Escape, and "Back on air" hasn't the focus, so Enter and Space do nothing. P works.
+
+## What the owner decided
+
+All eleven questions are closed. The first review's 5, 6 and 7 and the second's 3 and 4 were faults, and are mended. The rest stay as they are, and README.md gives their rules.

@@ -107,7 +107,7 @@ A *script* is the lines that a run is dealt. It's made from a *seed*, which is a
 - Only tested, in 25 small windows and a large one: the notices of a damaged link, of a copy, and of a failed save. The help's "More below" is tested at ten heights, around the one that just fits it.
 
 **No key that moves the cursor presses a button as a run ends,** so a late jump never throws a transcript away.
-- Only tested: with each of those keys, from before the end until the transcript shows, whichever button had the focus.
+- Only tested: with each of those keys, from before the end until the transcript shows, and with the focus on each of the toolbar's buttons.
 
 The controls, the pause, the record, a copy's confirmation, the figures that the page shows and the layout are only tested, the layout in windows from 320 by 256 up, of which the shortest scroll. So is the dialog for a refused clipboard, with a stand-in that refuses, though it's proved that the real clipboard is asked and its answer passed on. The test of leaving the window does so by tabbing out of the page. The tests check what's sent to the speakers, and that the jingles sound and can be stopped, but nobody has listened to them or to her voice.
 

@@ -1,16 +1,8 @@
 import test_tabs { BrowserTab, css, open_tab, wait }
-import ./helpers
+import ./helpers { damage_notice, lies_within }
 import ./rules/helpers as rule_helpers { cactus_link, link_of_size }
 
 with test_tabs
-
-fn lies_within(tab: BrowserTab, inner: Str, outer: Str) -> Bool {
-  (small, large) = (tab.bounding_box(css(inner)), tab.bounding_box(css(outer)))
-  large.x <= small.x
-    and small.x + small.width <= large.x + large.width
-    and large.y <= small.y
-    and small.y + small.height <= large.y + large.height
-}
 
 test "the studio, the prompter and each card fit the window, with no scrolling" {
   set_time_limit(2m)
@@ -162,8 +154,6 @@ test "in no small window does a copy's confirmation cover a button" {
   in_small_windows(tab, _ => expect_clear_confirmation(tab, "Copy text", "Transcript copied"))
 }
 
-const damaged = "That link’s bulletin is damaged, so she can’t read it."
-
 // A notice is whatever a screen reader is told of, whoever draws it.
 const notices = "[aria-live] > *, [role=alert], [role=status] > *"
 const other_buttons = "button:not(:is({notices}) *)"
@@ -176,11 +166,11 @@ test "the notice of a damaged link leaves Go live clear, and goes as the run sta
   tab.resize(width, height)
   tab.visit("/?bulletin=5-x")
   wait(500ms)
-  notice = tab.bounding_box(css(notices, showing: damaged))
+  notice = tab.bounding_box(css(notices, showing: damage_notice))
   expect not tab.bounding_boxes(css(other_buttons)).any(button => button.overlaps(notice))
 
   tab.click("Go live")
-  expect tab.is_visible("LIVE") and not tab.is_visible(damaged)
+  expect tab.is_visible("LIVE") and not tab.is_visible(damage_notice)
 }
 
 test "every window opens with the whole notice of a damaged link in view, and Go live too" {
@@ -188,7 +178,7 @@ test "every window opens with the whole notice of a damaged link in view, and Go
   tab = test_tabs.open_blank_tab()
   if each(true, false) { tab.add_touch_screen() }
   tab.visit("/?bulletin=5-x")
-  expect tab.texts(css("#damage[role=alert]")) == [damaged]
+  expect tab.texts(css("#damage[role=alert]")) == [damage_notice]
   expect tab.attribute("Go live", "aria-describedby") == "damage"
   in_small_windows(tab, height => {
     // A reload would go back to where the page was scrolled to.

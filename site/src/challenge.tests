@@ -1,12 +1,11 @@
 import test_tabs { BrowserTab, css, open_tab, wait }
-import ./helpers { copy_link, figures, finish, follow, press, take_challenge }
+import ./helpers { copy_link, damage_notice, figures, finish, follow, press, take_challenge }
 import ./rules/helpers as rule_helpers { cactus_link, cactus_route, squid_link, squid_route }
 
 with test_tabs
 
 const address = "/?bulletin={cactus_link}"
 const stories: List<Text> = ["CACTUS BANS WIZARD BUT SNAIL SUES SOCK OVERNIGHT.", "SCIENTIST"]
-const damaged = "That link’s bulletin is damaged, so she can’t read it."
 
 test "a finished run's link shows its words and its audience, to a friend and after a reload" {
   set_time_limit(2m)
@@ -67,13 +66,13 @@ test "a challenge that's cut at any length shows no bulletin" {
   for size in reverse 1..address.size {
     tab.visit(address[..size])
     expect tab.count(css(".sheet")) == 0 and tab.is_visible("Go live")
-    if size > "/?bulletin=".size { expect tab.is_visible(damaged) }
+    if size > "/?bulletin=".size { expect tab.is_visible(damage_notice) }
   }
 }
 
 test "a link with a word that isn't on its line is damaged" {
   tab = open_tab(address.replace("bans", "buys"))
-  expect tab.count(css(".sheet")) == 0 and tab.is_visible(damaged)
+  expect tab.count(css(".sheet")) == 0 and tab.is_visible(damage_notice)
 }
 
 test "an older link has no figures and no challenge, and neither has the one that's copied from it" {
@@ -126,9 +125,9 @@ test "a challenge with TODDLER keeps its bulletin, its audience and its script, 
 fn script_of(tab: BrowserTab) -> List<Text> {
   var placed = List<Text>()
   for row in 0..tab.count(css(".line")) {
-    line = ".line.next" + " + .line".repeat(row)
+    line = helpers.line_at(row)
     for i, word in tab.texts(css("{line} text")) {
-      left = helpers.number(tab, "{line} .word:nth-child({i + 1}) rect", "x")
+      left = helpers.slab_edges(tab, i, row: row).0
       placed.push("{word} {left} {helpers.offset(tab, line).1}")
     }
   }

@@ -1,5 +1,5 @@
 import test_tabs { css }
-import ./helpers { figures, jump_at, land_on, next_words, part_of, slab_edges, start, tell_story }
+import ./helpers { figures, gap_after, jump_at, land_on, next_words, part_of, start, tell_story }
 import ./rules/helpers as rule_helpers { cactus_link }
 import ./rules/grammar { Part, can_continue }
 
@@ -22,7 +22,7 @@ test "a story wins viewers and starts a streak, which a missed line ends" {
   expect figures(tab)[0] == (won + doubled).with_commas()
   expect tab.texts(css(".award")) == ["+{doubled.with_commas()}"]
 
-  jump_at(tab, slab_edges(tab, 0).1 + 16.0)
+  jump_at(tab, gap_after(tab, 0))
   expect figures(tab)[1] == "×1"
 }
 

@@ -58,11 +58,7 @@ test "however the help is opened and closed, Back on air is left with the focus"
 
       match closing {
         :click => tab.click("Got it")
-        :outside => {
-          tab.point_at(css("dialog"), -20.0, 20.0)
-          tab.pointer_down()
-          tab.pointer_up()
-        }
+        :outside => helpers.click_at(tab, -20.0, 20.0, on: "dialog")
         // A key that's held a little too long mustn't go on to resume the run.
         :escape | :enter | :space => {
           tab.focus("Got it")

@@ -3,6 +3,13 @@ import test_tabs { BrowserTab, css, open_tab, wait }
 import ./rules/grammar { Part }
 import ./rules/lexicon
 
+// These are in the screen's pixels. They aren't taken from the rules, so that a slip there shows.
+pub const cell_width = 16.0
+const slab_height = 32.0
+pub const line_spacing = 84.0
+
+pub const damage_notice = "That link’s bulletin is damaged, so she can’t read it."
+
 pub fn start() -> BrowserTab {
   tab = open_tab("/")
   press(tab, "Go live")
@@ -36,23 +43,41 @@ pub fn offset(tab: BrowserTab, selector: Str) -> (F64, F64) {
 
 pub fn next_words(tab: BrowserTab) -> List<Text> { tab.texts(css(".next .word text")) }
 
-// The left and right edges of a slab on the next line, as they're drawn.
-pub fn slab_edges(tab: BrowserTab, position: Int) -> (F64, F64) {
-  slab = ".next .word:nth-child({position + 1}) rect"
+// The selector for the line that's this many below the next one.
+pub fn line_at(row: Int) -> Text { ".line.next" + " + .line".repeat(row) }
+
+// The left and right edges of a slab on the next line or a later one, as they're drawn.
+pub fn slab_edges(tab: BrowserTab, position: Int, row: Int = 0) -> (F64, F64) {
+  slab = "{line_at(row)} .word:nth-child({position + 1}) rect"
   left = number(tab, slab, "x")
   (left, left + number(tab, slab, "width"))
 }
 
+pub fn slab_middle(tab: BrowserTab, position: Int, row: Int = 0) -> F64 {
+  (left, right) = slab_edges(tab, position, row: row)
+  (left + right) / 2.0
+}
+
+// A gap is at least two cells wide, so the cursor falls through it here.
+pub fn gap_after(tab: BrowserTab, position: Int, row: Int = 0) -> F64 {
+  slab_edges(tab, position, row: row).1 + cell_width
+}
+
+// How far down the screen the middle of the next line is.
 pub fn next_line_y(tab: BrowserTab) -> F64 {
-  offset(tab, ".line.next").1 + offset(tab, ".script").1 + 16.0
+  offset(tab, ".line.next").1 + offset(tab, ".script").1 + slab_height / 2.0
+}
+
+pub fn click_at(tab: BrowserTab, x: F64, y: F64, on: Str = ".screen") {
+  tab.point_at(css(on), x, y)
+  tab.pointer_down()
+  tab.pointer_up()
 }
 
 // Clicks the next line at `x`, and waits until the cursor has reached that line.
 pub fn jump_at(tab: BrowserTab, x: F64) {
   before = offset(tab, ".line.next")
-  tab.point_at(css(".screen"), x, next_line_y(tab))
-  tab.pointer_down()
-  tab.pointer_up()
+  click_at(tab, x, next_line_y(tab))
   expect test_tabs.becomes_true(3s, () => offset(tab, ".line.next") != before)
 }
 
@@ -61,8 +86,7 @@ pub fn land_on(tab: BrowserTab, parts: [Part]) -> Text {
   words = next_words(tab)
   for part in parts {
     position = words.find_where(text => part_of(text) == part) else continue
-    (left, right) = slab_edges(tab, position)
-    jump_at(tab, (left + right) / 2.0)
+    jump_at(tab, slab_middle(tab, position))
     return words[position]
   }
 
@@ -94,6 +118,12 @@ pub fn tell_story(tab: BrowserTab) -> List<Text> {
   }
 }
 
+// Lets the cursor be carried off the top, and stops as the test card comes up.
+pub fn go_off_air(tab: BrowserTab) {
+  tab.set_frame_rate(10)
+  expect test_tabs.becomes_true(30s, () => tab.is_visible("OFF AIR"))
+}
+
 // Lets the cursor be carried off the top, and waits for the transcript.
 pub fn finish(tab: BrowserTab) {
   tab.set_frame_rate(10)
@@ -111,15 +141,14 @@ pub fn figures(tab: BrowserTab) -> List<Text> { tab.texts(css(".gauges dd")) }
 
 // Clicks a word on the line that's this many below the next one, or its first gap for a "_".
 fn aim_at(tab: BrowserTab, text: Str, row: Int) {
-  line = ".line.next" + " + .line".repeat(row)
-  position = tab.texts(css("{line} .word text")).find(text)
-  expect position is not none or text == "_"
-  slab = "{line} .word:nth-child({(position else 0) + 1}) rect"
-  (left, width) = (number(tab, slab, "x"), number(tab, slab, "width"))
-  x = if position is none { left + width + 16.0 } else { left + width / 2.0 }
-  tab.point_at(css(".screen"), x, next_line_y(tab) + 84.0 * F64(row))
-  tab.pointer_down()
-  tab.pointer_up()
+  x = if text == "_" {
+    gap_after(tab, 0, row: row)
+  } else {
+    words = tab.texts(css("{line_at(row)} .word text"))
+    slab_middle(tab, words.find(text) else panic("it isn't on the line"), row: row)
+  }
+
+  click_at(tab, x, next_line_y(tab) + line_spacing * F64(row))
 }
 
 // Lands on each of these words in turn, and gives what `look` finds as each line is reached. A "_"
@@ -132,7 +161,7 @@ pub fn follow_and_read(tab: BrowserTab, route: Str, look: fn() -> Text) -> List<
     if i == 0 or moves[i - 1] != "_" { aim_at(tab, text, 0) }
     if text == "_" and moves.get(i + 1) is some(after) { aim_at(tab, after, 1) }
     expect test_tabs.becomes_true(3s, () => offset(tab, ".line.next") != before)
-    expect offset(tab, ".line.next").1 == before.1 + 84.0
+    expect offset(tab, ".line.next").1 == before.1 + line_spacing
     readings.push(look())
   }
 
@@ -140,3 +169,12 @@ pub fn follow_and_read(tab: BrowserTab, route: Str, look: fn() -> Text) -> List<
 }
 
 pub fn follow(tab: BrowserTab, route: Str) { _ = follow_and_read(tab, route, () => "") }
+
+// `overhang` is how many pixels the inner box may stand out at the bottom.
+pub fn lies_within(tab: BrowserTab, inner: Str, outer: Str, overhang: F64 = 0.0) -> Bool {
+  (small, large) = (tab.bounding_box(css(inner)), tab.bounding_box(css(outer)))
+  large.x <= small.x
+    and small.x + small.width <= large.x + large.width
+    and large.y <= small.y
+    and small.y + small.height <= large.y + large.height + overhang
+}

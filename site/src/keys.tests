@@ -1,5 +1,5 @@
 import test_tabs { BrowserTab, becomes_true, css, open_tab, wait }
-import ./helpers { offset, start }
+import ./helpers { go_off_air, lies_within, offset, start }
 import ./rules/helpers as rule_helpers { link_of_size }
 
 with test_tabs
@@ -89,8 +89,7 @@ test "a jump that comes too late doesn't turn the sound back on" {
   set_time_limit(2m)
   tab = start()
   tab.click("Turn sound off")
-  tab.set_frame_rate(10)
-  expect becomes_true(30s, () => tab.is_visible("OFF AIR"))
+  go_off_air(tab)
   tab.press("space")
   expect tab.is_visible("Turn sound on")
 }
@@ -117,10 +116,6 @@ fn scrolled(tab: BrowserTab) -> F64 {
   tab.bounding_box(css(".stories")).y - tab.bounding_box(css(".stories > :first-child")).y
 }
 
-fn is_in_view(tab: BrowserTab, story: Str) -> Bool {
-  tab.bounding_box(css(story)).overlaps(tab.bounding_box(css(".stories")))
-}
-
 test "the keys scroll a link's long transcript as soon as it shows" {
   tab = open_tab("/?bulletin={link_of_size(150)}")
   tab.resize(390, 700)
@@ -132,7 +127,7 @@ test "the keys scroll a link's long transcript as soon as it shows" {
   expect becomes_true(2s, () => scrolled(tab) > 150.0) and tab.is_visible("More below")
   tab.press("end")
   expect becomes_true(2s, () => not tab.is_visible("More below"))
-  expect is_in_view(tab, ".stories p:last-of-type")
+  expect lies_within(tab, ".stories p:last-of-type", ".stories")
   tab.press("home")
   expect becomes_true(2s, () => scrolled(tab) == 0.0)
 }
@@ -142,8 +137,7 @@ test "late jumps leave a challenge's result alone, and End then shows the rival'
   tab = helpers.take_challenge("/?bulletin={link_of_size(150)}")
   tab.resize(390, 700)
   helpers.follow(tab, "ZEUS BANS")
-  tab.set_frame_rate(10)
-  expect becomes_true(30s, () => tab.is_visible("OFF AIR"))
+  go_off_air(tab)
 
   // The test card is up for 1.4 s of this.
   for _ in 0..13 {
@@ -154,7 +148,7 @@ test "late jumps leave a challenge's result alone, and End then shows the rival'
 
   expect tab.is_visible(css(".verdict")) and tab.is_visible("Play it back") and tab.copied() is none
   tab.press("end")
-  expect becomes_true(2s, () => is_in_view(tab, ".theirs p:last-child"))
+  expect becomes_true(2s, () => lies_within(tab, ".theirs p:last-child", ".stories"))
 }
 
 fn expect_keys_to_scroll(tab: BrowserTab) {
@@ -188,8 +182,7 @@ test "each key scrolls a run's transcript, even one that came up behind the help
   tab = start()
   tab.resize(320, 454)
   for _ in 0..4 { _ = helpers.tell_story(tab) }
-  tab.set_frame_rate(10)
-  expect becomes_true(30s, () => tab.is_visible("OFF AIR"))
+  go_off_air(tab)
   reads_help = each(false, true)
   if reads_help { tab.press("?") }
   wait(3s)

@@ -52,7 +52,7 @@ test "a stumble has a mark of another shape, and the label is by the last word" 
 test "a label over a gap catches nobody" {
   set_time_limit(2m)
   tab = take_challenge("/?bulletin=16-330359800-cactus")
-  (label, gap) = (helpers.number(tab, ".label", "x"), helpers.slab_edges(tab, 1).1 + 16.0)
+  (label, gap) = (helpers.number(tab, ".label", "x"), helpers.gap_after(tab, 1))
   expect label < gap < label + 290.0
   helpers.jump_at(tab, gap)
   expect tab.count(css(".read")) == 0 and tab.count(css(".airborne")) == 1

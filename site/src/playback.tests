@@ -1,10 +1,9 @@
 import test_tabs { css, open_tab, wait }
-import ./helpers { copy_link }
+import ./helpers { copy_link, damage_notice }
 
 with test_tabs
 
 const address = "/?bulletin=pig-weds-sues-nasa-again-my"
-const damaged = "That link’s bulletin is damaged, so she can’t read it."
 
 test "a friend's link shows their bulletin, and she reads it from the top" {
   tab = open_tab(address)
@@ -58,7 +57,7 @@ test "the link that's copied leads to the same transcript" {
 
 test "a damaged link says so, and the game can still be played" {
   tab = open_tab("/?bulletin=pig-weds-nas")
-  expect tab.is_visible(damaged)
+  expect tab.is_visible(damage_notice)
   expect tab.is_visible("Go live")
 }
 
@@ -72,7 +71,7 @@ test "a copied link that's cut short shows no bulletin, and says that it's damag
   for size in reverse 1..link.size {
     friend.visit(link[..size])
     expect friend.texts(css(".stories p")) == [] and friend.is_visible("Go live")
-    if size > "/?bulletin=".size { expect friend.is_visible(damaged) }
+    if size > "/?bulletin=".size { expect friend.is_visible(damage_notice) }
   }
 }
 
@@ -95,7 +94,9 @@ test "the address that a run ends at gives its whole bulletin, or none" {
   whole = tab.address()
   for size in [whole.size - 1, whole.find_last('-') else panic("it has just one word")] {
     tab.visit(whole[..size])
-    expect tab.count(css(".stories")) == 0 and tab.is_visible("Go live") and tab.is_visible(damaged)
+    expect tab.count(css(".stories")) == 0
+      and tab.is_visible("Go live")
+      and tab.is_visible(damage_notice)
   }
 }
 

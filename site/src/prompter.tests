@@ -1,5 +1,5 @@
 import test_tabs { BrowserTab, css, open_tab, wait }
-import ./helpers { jump_at, land_on, next_line_y, next_words, slab_edges, start }
+import ./helpers { cell_width, jump_at, land_on, next_line_y, next_words, slab_edges, start }
 import ./rules/helpers as rule_helpers { cactus_link, link_opening_with, new_words }
 
 with test_tabs
@@ -70,7 +70,7 @@ test "in a real browser, each new word is as wide as its slab, at a cell for eac
     tab.click(css("button.primary", showing: "Beat"))
     position = next_words(tab).find(word) else panic("it isn't on the line")
     (slab, left) = (all_drawn(tab, ".next rect")[position], slab_edges(tab, position).0)
-    expect slab.runs(left, left + 16.0 * F64(word.size))
+    expect slab.runs(left, left + cell_width * F64(word.size))
     expect all_drawn(tab, ".next text")[position].is_written_on(slab)
   }
 }
@@ -81,13 +81,13 @@ test "in a real browser, each slab on each line is at the place where it catches
   expect drawn(tab, ".cue-mark").runs(272.0, 368.0) and is_near(drawn(tab, ".cue-mark").top, 240.0)
 
   for row in 0..tab.count(css(".line")) {
-    this_line = ".line.next" + " + .line".repeat(row)
+    this_line = helpers.line_at(row)
     letters = all_drawn(tab, "{this_line} text")
     for i, slab in all_drawn(tab, "{this_line} rect") {
-      left = helpers.number(tab, "{this_line} .word:nth-child({i + 1}) rect", "x")
+      left = slab_edges(tab, i, row: row).0
       word = tab.texts(css("{this_line} text"))[i]
-      expect slab.runs(left, left + 16.0 * F64(word.size)) and letters[i].is_written_on(slab)
-      expect is_near(slab.top, 324.0 + 84.0 * F64(row))
+      expect slab.runs(left, left + cell_width * F64(word.size)) and letters[i].is_written_on(slab)
+      expect is_near(slab.top, 324.0 + helpers.line_spacing * F64(row))
     }
   }
 }
@@ -168,7 +168,7 @@ test "in a real browser, the paint of a slab and of the cursor ends where its bo
   tab.resize(1920, 1080)
   expect_paint_to_fill_box(tab, ".cursor rect")
   expect_paint_to_fill_box(tab, ".next .word:nth-child(2) rect")
-  expect_paint_to_fill_box(tab, ".next + .line .word:nth-child(2) rect")
+  expect_paint_to_fill_box(tab, "{helpers.line_at(1)} .word:nth-child(2) rect")
   jump_at(tab, slab_edges(tab, 1).0)
   expect_paint_to_fill_box(tab, ".read rect")
 }
@@ -196,24 +196,11 @@ test "a tap lands on a word, on a phone" {
   tab = start()
   tab.resize(390, 800)
   word = next_words(tab)[2]
-  (left, right) = slab_edges(tab, 2)
-  tab.finger_down(css(".screen"), (left + right) / 2.0, next_line_y(tab))
+  tab.finger_down(css(".screen"), helpers.slab_middle(tab, 2), next_line_y(tab))
   tab.finger_up()
   expect tab.count(css(".aim")) == 1
   wait(2s)
   expect tab.texts(css(".read text")) == [word] and tab.count(css(".aim")) == 0
-}
-
-test "a double click on Go live doesn't aim at the word that's under the button" {
-  tab = open_tab("/")
-  tab.hover("Go live")
-  for _ in 0..2 {
-    tab.pointer_down()
-    tab.pointer_up()
-    wait(150ms)
-  }
-
-  expect tab.is_visible("LIVE") and tab.count(css(".aim")) == 0
 }
 
 test "a click just after a key starts or resumes a run lands on its word" {
@@ -229,19 +216,20 @@ test "a click just after a key starts or resumes a run lands on its word" {
 
   wait(150ms)
   word = tab.texts(css(".suggested text"))[0]
-  (left, right) = slab_edges(tab, next_words(tab).find(word) else panic("it's not on the line"))
-  jump_at(tab, (left + right) / 2.0)
+  position = next_words(tab).find(word) else panic("it's not on the line")
+  jump_at(tab, helpers.slab_middle(tab, position))
   expect tab.texts(css(".read text, .bubble text")) == [word, word]
 }
 
 test "a double click on Go live or Back on air leaves nothing marked or said" {
+  between_clicks = each(120ms, 150ms)
   tab = open_tab("/")
   for button in ["Go live", "Back on air"] {
     tab.hover(button)
     for _ in 0..2 {
       tab.pointer_down()
       tab.pointer_up()
-      wait(120ms)
+      wait(between_clicks)
     }
 
     expect tab.is_visible("LIVE") and tab.count(css(".aim")) == 0
@@ -268,9 +256,7 @@ fn is_answered_after(tab: BrowserTab, button: Str, gesture: Gesture, y: F64 = 60
     tab.finger_down(css(".screen"), 320.0, y)
     tab.finger_up()
   } else {
-    tab.point_at(css(".screen"), 320.0, y)
-    tab.pointer_down()
-    tab.pointer_up()
+    helpers.click_at(tab, 320.0, y)
   }
 
   expect tab.is_visible("LIVE")

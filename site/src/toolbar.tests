@@ -73,9 +73,8 @@ test "Escape closes the help, and leaves the run paused" {
 test "a jump to a clicked word survives a pause" {
   tab = start()
   word = helpers.next_words(tab)[0]
-  tab.point_at(css(".screen"), helpers.slab_edges(tab, 0).0 + 8.0, helpers.next_line_y(tab))
-  tab.pointer_down()
-  tab.pointer_up()
+  first_letter = helpers.slab_edges(tab, 0).0 + helpers.cell_width / 2.0
+  helpers.click_at(tab, first_letter, helpers.next_line_y(tab))
   wait(150ms)
   tab.press("p")
   tab.press("p")

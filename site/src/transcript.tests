@@ -10,7 +10,7 @@ test "the transcript shows and copies exactly the words that were landed on" {
   tab = start()
   wrong = land_on(tab, [:verb])
   story = tell_story(tab)
-  helpers.jump_at(tab, helpers.slab_edges(tab, 0).1 + 16.0)
+  helpers.jump_at(tab, helpers.gap_after(tab, 0))
   wait(2s)
   fallen_on = tab.texts(css(".underfoot text"))[0]
   finish(tab)
@@ -51,10 +51,10 @@ test "a transcript that's too long for its sheet reads downward, and scrolls to 
     expect stories[i - 1].y + stories[i - 1].height <= stories[i].y
   }
 
-  (sheet, last) = (css(".stories"), css(".stories p:last-of-type"))
-  expect not tab.bounding_box(last).overlaps(tab.bounding_box(sheet))
-  tab.scroll_by(sheet, 0.0, 5000.0)
-  expect test_tabs.becomes_true(2s, () => tab.bounding_box(last).overlaps(tab.bounding_box(sheet)))
+  (sheet, last) = (".stories", ".stories p:last-of-type")
+  expect not tab.bounding_box(css(last)).overlaps(tab.bounding_box(css(sheet)))
+  tab.scroll_by(css(sheet), 0.0, 5000.0)
+  expect test_tabs.becomes_true(2s, () => helpers.lies_within(tab, last, sheet))
 }
 
 test "only the latest copy is confirmed, and for two seconds" {
@@ -156,7 +156,7 @@ test "from the end of a run, only going live loses its bulletin" {
   tab.click(css("button.primary"))
   wait(400ms)
   words = "{land_on(tab, [:verb])} {land_on(tab, [:noun, :adjective])}"
-  expect test_tabs.becomes_true(30s, () => tab.is_visible("OFF AIR"))
+  helpers.go_off_air(tab)
 
   // The first of these comes while the test card is up.
   for turn in 0..Mishap.all.size {

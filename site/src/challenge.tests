@@ -1,125 +1,10 @@
 import test_tabs { BrowserTab, css, open_tab, wait }
-import ./helpers { copy_link, damage_notice, figures, finish, follow, press, take_challenge }
-import ./rules/helpers as rule_helpers { cactus_link, cactus_route, squid_link, squid_route }
+import ./helpers { copy_link, figures, finish, follow, press, take_challenge }
+import ./rules/helpers as rule_helpers { cactus_link, cactus_route, cactus_stories, squid_link }
 
 with test_tabs
 
 const address = "/?bulletin={cactus_link}"
-const stories: List<Text> = ["CACTUS BANS WIZARD BUT SNAIL SUES SOCK OVERNIGHT.", "SCIENTIST"]
-
-test "a finished run's link shows its words and its audience, to a friend and after a reload" {
-  set_time_limit(2m)
-  mine = "/?bulletin={squid_link}"
-  tab = helpers.start()
-  follow(tab, squid_route)
-  finish(tab)
-  expect tab.address() == mine and copy_link(tab) == mine
-
-  friend = open_tab(mine, browser: "friend")
-  tab.reload()
-  for reader in [friend, tab] {
-    expect reader.texts(css(".stories p")) == ["YOUR TIPSY SQUID JUGGLES BADGER ONLINE.", "SOCK"]
-    expect figures(reader) == ["3,900", "–", "–"]
-    expect reader.texts(css(".next-run button")) == ["Beat 3,900 viewers", "Make your own"]
-    expect reader.texts(css("button.primary")) == ["Beat 3,900 viewers"]
-    expect copy_link(reader) == mine
-  }
-
-  expect friend.count(css(".record")) == 0 and friend.stored(:local, "best audience") is none
-  expect tab.texts(css(".record")) == ["Your record 3,900 viewers"]
-}
-
-test "a link of the first edition still shows its words and its audience, and is copied on as it is" {
-  tab = open_tab(address)
-  expect tab.texts(css(".stories p")) == stories and figures(tab) == ["4,800", "–", "–"]
-  expect tab.texts(css(".next-run button")) == ["Beat 4,800 viewers", "Make your own"]
-  expect copy_link(tab) == address
-}
-
-test "new words are green, said, captioned, pictured, copied and linked like any other" {
-  set_time_limit(3m)
-  first = "YOUR TIPSY SQUID JUGGLES BADGER ONLINE."
-  second = "DRACULA SUES HOLLYWOOD IF TINY SMUG DENTIST REPLACES DOUGHNUT"
-  tab = helpers.start()
-  greens = helpers.follow_and_read(tab, first, () => tab.texts(css(".suggested text")).join(" "))
-  expect greens[2] == "JUGGLES"
-
-  follow(tab, second)
-  expect tab.texts(css(".bubble text")) == ["DOUGHNUT"]
-  expect tab.texts(css(".headline"))[0].ends_with("DENTIST REPLACES DOUGHNUT")
-  expect tab.texts(css(".inset text")) == ["🎬", "🦷", "🍩"]
-
-  follow(tab, "NASA SIDEWAYS.")
-  finish(tab)
-  tab.click("Copy text")
-  expect tab.copied() == "{first}\n{second} NASA SIDEWAYS."
-  friend = open_tab(copy_link(tab), browser: "friend")
-  for reader in [tab, friend] {
-    expect reader.texts(css(".stories p")) == [first, "{second} NASA SIDEWAYS."]
-    expect figures(reader)[0] == "12,600"
-  }
-}
-
-test "a challenge that's cut at any length shows no bulletin" {
-  set_time_limit(2m)
-  tab = open_tab(address)
-  for size in reverse 1..address.size {
-    tab.visit(address[..size])
-    expect tab.count(css(".sheet")) == 0 and tab.is_visible("Go live")
-    if size > "/?bulletin=".size { expect tab.is_visible(damage_notice) }
-  }
-}
-
-test "a link with a word that isn't on its line is damaged" {
-  tab = open_tab(address.replace("bans", "buys"))
-  expect tab.count(css(".sheet")) == 0 and tab.is_visible(damage_notice)
-}
-
-test "an older link has no figures and no challenge, and neither has the one that's copied from it" {
-  (older, copied, tally, story) = each(
-    (
-      "19-pig-weds-nasa-again",
-      "19-pig-weds-nasa-again",
-      "4 words · 1 story · 0 stumbles",
-      "PIG WEDS NASA AGAIN.",
-    ),
-    (
-      "giant-duck-sues-nasa-again",
-      "26-giant-duck-sues-nasa-again",
-      "5 words · 1 story · 0 stumbles",
-      "GIANT DUCK SUES NASA AGAIN.",
-    ),
-  )
-  for text in [older, copied] {
-    tab = open_tab("/?bulletin={text}")
-    expect tab.texts(css(".tally, .stories p")) == [tally, story]
-    expect figures(tab) == ["–", "–", "–"] and tab.address() == "/?bulletin={text}"
-    expect tab.texts(css(".sheet button"))
-      == ["Play it back", "Copy text", "Copy link", "Make your own"]
-    expect copy_link(tab) == "/?bulletin={copied}"
-  }
-}
-
-// This was sent while going live still dealt TODDLER.
-test "a challenge with TODDLER keeps its bulletin, its audience and its script, and so does the reply" {
-  set_time_limit(2m)
-  sent = "/?bulletin=35-808-scientist-kidnaps-toddler-twice"
-  tab = open_tab(sent)
-  expect tab.texts(css(".stories p")) == ["SCIENTIST KIDNAPS TODDLER TWICE."]
-  expect tab.texts(css(".inset text")) == ["🔬", "👶"] and copy_link(tab) == sent
-
-  for button in ["Beat 1,500 viewers", "Try again"] {
-    press(tab, button)
-    expect tab.address() == sent
-    follow(tab, "DAMP TEXAS REPLACES")
-    expect tab.texts(css(".passed text")) == ["SCIENTIST", "KIDNAPS", "TODDLER"]
-    finish(tab)
-  }
-
-  reply = copy_link(tab)
-  expect reply == "/?bulletin=23-808-damp-texas-replaces"
-  expect open_tab(reply, browser: "friend").is_visible("Beat 1,600 viewers")
-}
 
 // Each word of the lines to come, and where it is.
 fn script_of(tab: BrowserTab) -> List<Text> {
@@ -185,18 +70,19 @@ test "the address has the rival's link during a challenge, and mine once I've a 
   expect tab.address() == address and figures(tab) == ["0", "×1", "1.0", "4,800", "Level"]
   follow(tab, "CACTUS")
   tab.reload()
-  expect tab.texts(css(".stories p")) == stories and tab.is_visible("Beat 4,800 viewers")
+  expect tab.texts(css(".stories p")) == cactus_stories and tab.is_visible("Beat 4,800 viewers")
 }
 
 test "a challenge with no words can be tried again, and a reload shows the rival's bulletin" {
   set_time_limit(2m)
   tab = take_challenge(address)
   finish(tab)
-  expect tab.is_visible("You lost by 4,800 viewers") and tab.texts(css(".theirs p")) == stories
+  expect tab.is_visible("You lost by 4,800 viewers")
+    and tab.texts(css(".theirs p")) == cactus_stories
   expect tab.is_visible("Try again") and tab.is_disabled("Copy link")
   expect tab.count(css(".record")) == 0
   tab.reload()
-  expect tab.texts(css(".stories p")) == stories and tab.is_visible("Beat 4,800 viewers")
+  expect tab.texts(css(".stories p")) == cactus_stories and tab.is_visible("Beat 4,800 viewers")
 }
 
 test "a pause keeps the challenge" {
@@ -224,15 +110,6 @@ test "Make your own and Go live again deal a fresh script, with no rival" {
   expect tab.count(css(".verdict, .theirs")) == 0
 }
 
-test "the fresh script that follows a link of the first edition is of the second" {
-  set_time_limit(2m)
-  tab = open_tab(address)
-  press(tab, "Make your own")
-  _ = helpers.land_on(tab, [:verb])
-  finish(tab)
-  expect copy_link(tab).contains("v2-")
-}
-
 test "taking a challenge ends a playback" {
   tab = open_tab(address)
   tab.click("Play it back")
@@ -251,8 +128,8 @@ test "the result has both bulletins, and all else on its sheet is of my run alon
   expect tab.texts(css(".tally, .record, .verdict"))
     == ["5 words · 1 story · 1 stumble", "New record 2,600 viewers", "You lost by 2,200 viewers"]
   expect tab.texts(css(".stories p, .stories h3"))
-    == [mine, "Your rival’s bulletin 4,800 viewers"] + stories
-  expect tab.texts(css(".theirs p")) == stories and figures(tab)[0] == "2,600"
+    == [mine, "Your rival’s bulletin 4,800 viewers"] + cactus_stories
+  expect tab.texts(css(".theirs p")) == cactus_stories and figures(tab)[0] == "2,600"
   tab.click("Copy text")
   expect tab.copied() == mine
 

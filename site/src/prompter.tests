@@ -1,6 +1,6 @@
 import test_tabs { BrowserTab, css, open_tab, wait }
 import ./helpers { cell_width, jump_at, land_on, next_line_y, next_words, slab_edges, start }
-import ./rules/helpers as rule_helpers { cactus_link, link_opening_with, new_words }
+import ./rules/helpers as rule_helpers { cactus_link, link_opening_with, second_edition_additions }
 
 with test_tabs
 
@@ -62,10 +62,10 @@ test "in a real browser, each word is as wide as its slab, at a cell for each le
   }
 }
 
-test "in a real browser, each new word is as wide as its slab, at a cell for each letter" {
+test "in a real browser, each word that the second edition added is as wide as its slab" {
   set_time_limit(3m)
   tab = open_tab("/")
-  for word in new_words.words() {
+  for word in second_edition_additions.words() {
     tab.visit("/?bulletin={link_opening_with(word)}")
     tab.click(css("button.primary", showing: "Beat"))
     position = next_words(tab).find(word) else panic("it isn't on the line")

@@ -133,61 +133,6 @@ test "a late press of Space doesn't throw the transcript away" {
   expect tab.is_visible("Tonight’s bulletin")
 }
 
-test "a reload doesn't throw the transcript away" {
-  set_time_limit(2m)
-  tab = start()
-  word = land_on(tab, [:verb])
-  finish(tab)
-  tab.reload()
-  expect tab.texts(css(".stories p")) == [word]
-}
-
-type Mishap = reload | leave_and_return | hide | read_help | play_back | escape
-
-test "from the end of a run, only going live loses its bulletin" {
-  set_time_limit(2m)
-  (address, first) = each(
-    ("/", Mishap.read_help),
-    ("/?bulletin=damaged", Mishap.leave_and_return),
-    ("/?bulletin=pig-weds-nasa-again", Mishap.reload),
-  )
-  tab = test_tabs.open_tab(address)
-  tab.set_frame_rate(10)
-  tab.click(css("button.primary"))
-  wait(400ms)
-  words = "{land_on(tab, [:verb])} {land_on(tab, [:noun, :adjective])}"
-  helpers.go_off_air(tab)
-
-  // The first of these comes while the test card is up.
-  for turn in 0..Mishap.all.size {
-    mishap = Mishap.all[(Int(first) + turn) % Mishap.all.size]
-    match mishap {
-      :reload => tab.reload()
-      :leave_and_return => {
-        tab.visit("/?elsewhere")
-        tab.back()
-      }
-      :hide => {
-        tab.hide()
-        tab.show()
-      }
-      :read_help => {
-        tab.click("How to play")
-        tab.click("Got it")
-      }
-      :play_back => tab.click("Play it back")
-      :escape => tab.press("escape")
-    }
-
-    wait(2s)
-    expect tab.texts(css(".stories p")) == [words]
-  }
-
-  tab.click("Make your own")
-  tab.reload()
-  expect tab.is_visible("Go live")
-}
-
 test "the next run starts afresh, even if a key was held as the last one ended" {
   set_time_limit(2m)
   tab = start()

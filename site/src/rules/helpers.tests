@@ -9,7 +9,7 @@ import ./writer { Seed }
 
 pub fn word_for(text: Str) -> Word { lexicon.look_up(text) else panic("that isn't a word") }
 
-pub const new_words = """
+pub const second_edition_additions = """
   FLAMINGO SLOTH KANGAROO MERMAID ZOMBIE DOUGHNUT CLEOPATRA GODZILLA JUGGLES CONFUSES MARINATES
   OUTRUNS SQUEAKY MOULDY LOUDLY. SIDEWAYS.
   """
@@ -37,6 +37,11 @@ pub const cactus_seed = Seed { edition: :first, number: 330_359_800 }
 // A run on it that wins 4,800 viewers. A "_" is a fall through a gap.
 pub const cactus_route = "CACTUS BANS WIZARD BUT SNAIL SUES SOCK OVERNIGHT. _ SCIENTIST"
 pub const cactus_link = "68-330359800-cactus-bans-wizard-but-snail-sues-sock-overnight1scientist"
+
+pub const cactus_stories: List<Text> = [
+  "CACTUS BANS WIZARD BUT SNAIL SUES SOCK OVERNIGHT.",
+  "SCIENTIST",
+]
 
 // The script that going live first deals in a page test, and a run on it that wins 3,900 viewers.
 pub const squid_seed = Seed { edition: :second, number: 330_359_800 }

@@ -1,6 +1,6 @@
 import codec
 import sha256 { sha256 }
-import ./helpers { cactus_seed, new_words, squid_seed }
+import ./helpers { cactus_seed, second_edition_additions, squid_seed }
 
 fn write(seed: Seed, count: Int) -> List<Line> {
   var writer = Writer(seed), lines = List<Line>()
@@ -64,9 +64,9 @@ fn counts_when_live() -> Map<Text, Int> {
   counts
 }
 
-test "going live deals the sixteen new words, and all that it used to but TODDLER" {
+test "going live deals the second edition's sixteen words, and all of the first's but TODDLER" {
   before = Set.of(words_of(thousand_scripts(:first)).map(word => word.text))
-  var expected = new_words.words().map(text => Text(text))
+  var expected = second_edition_additions.words().map(text => Text(text))
   for text in before {
     if text != "TODDLER" { expected.push(text) }
   }
@@ -75,9 +75,9 @@ test "going live deals the sixteen new words, and all that it used to but TODDLE
 }
 
 // A line is less likely to have room for a long extra, so like is compared with like.
-test "a new word is dealt as often as the older ones of its kind and of about its length" {
+test "each word that the second edition added is dealt as often as the first's of its kind and length" {
   counts = counts_when_live()
-  for text in new_words.words() {
+  for text in second_edition_additions.words() {
     part = lexicon.look_up(text)?.part
     peers = lexicon.words_in(:first)
       .filter(word => word.part == part and (word.text.size - text.size).abs() <= 1)

@@ -178,3 +178,19 @@ pub fn lies_within(tab: BrowserTab, inner: Str, outer: Str, overhang: F64 = 0.0)
     and large.y <= small.y
     and small.y + small.height <= large.y + large.height + overhang
 }
+
+// A phone's browser takes some of its screen, and a zoom of 400% leaves a laptop 320 by 256. The
+// check is given the window's height.
+pub fn in_small_windows(tab: BrowserTab, check: fn(Int)) {
+  for width in [320, 375, 480, 568, 844] {
+    for height in [256, 330, 454, 548, 700] {
+      tab.resize(width, height)
+      for part in ["html", "main > header", ".gauges"] {
+        expect not tab.overflows_horizontally(css(part))
+      }
+
+      expect lies_within(tab, ".prompter", ".page") and lies_within(tab, ".headline", ".studio")
+      check(height)
+    }
+  }
+}

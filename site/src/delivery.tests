@@ -60,12 +60,3 @@ test "the sound stays off, even on the next visit" with test_tabs, Speakers = Si
   right = land_on(tab, [:noun, :adjective])
   expect heard() == [right.lower_ascii()]
 }
-
-test "Space jumps after a click on the sound button, and doesn't press it again" with test_tabs {
-  tab = start()
-  _ = land_on(tab, [:verb])
-  tab.click("Turn sound off")
-  tab.press("space")
-  wait(2s)
-  expect tab.is_visible("Turn sound on") and tab.count(test_tabs.css(".read")) == 2
-}

@@ -1,8 +1,10 @@
-import test_tabs { BrowserTab, becomes_true, css, open_tab, wait }
-import ./helpers { go_off_air, lies_within, offset, start }
+import test_tabs { BrowserTab, becomes_true, css, open_tab, role, wait }
+import ./helpers { finish, go_off_air, land_on, lies_within, offset, start }
 import ./rules/helpers as rule_helpers { link_of_size }
 
 with test_tabs
+
+// Moving the cursor.
 
 test "a held key runs the cursor off the edge and glides, and letting go drops it" {
   (key, sign) = each(("left", -1.0), ("a", -1.0), ("right", 1.0), ("d", 1.0))
@@ -85,6 +87,38 @@ test "keys that are pressed before the run don't carry into it" {
   expect offset(tab, ".cursor") == (320.0, 240.0)
 }
 
+test "a key that's let go during a pause isn't still held after it" {
+  tab = start()
+  tab.key_down("left")
+  tab.press("?")
+  tab.key_up("left")
+  tab.click("Got it")
+  tab.click("Back on air")
+  wait(1s)
+  expect offset(tab, ".cursor") == (320.0, 240.0)
+}
+
+test "a key that's let go in another window, unreported, isn't still held on return" {
+  tab = start()
+  tab.key_down("left")
+  tab.hide()
+  tab.show()
+  tab.click("Back on air")
+  wait(1s)
+  expect offset(tab, ".cursor") == (320.0, 240.0)
+}
+
+test "Space jumps after a click on the sound button, and doesn't press it again" {
+  tab = start()
+  _ = land_on(tab, [:verb])
+  tab.click("Turn sound off")
+  tab.press("space")
+  wait(2s)
+  expect tab.is_visible("Turn sound on") and tab.count(css(".read")) == 2
+}
+
+// Late keys, as a run ends.
+
 test "a jump that comes too late doesn't turn the sound back on" {
   set_time_limit(2m)
   tab = start()
@@ -110,6 +144,92 @@ test "from a run to its transcript, no key that moves the cursor presses a butto
 
   expect tab.is_visible("Tonight’s bulletin")
 }
+
+test "a late press of Space doesn't throw the transcript away" {
+  tab = start()
+  finish(tab)
+  tab.press("space")
+  expect tab.is_visible("Tonight’s bulletin")
+}
+
+// Pausing and resuming.
+
+test "a pause key that's held down pauses once" {
+  tab = start()
+  tab.key_down("p")
+  tab.key_repeat("p")
+  expect tab.is_visible("Back on air")
+}
+
+test "P neither starts a run nor dismisses a transcript" {
+  tab = open_tab("/")
+  tab.press("p")
+  tab.click("Go live")
+  finish(tab)
+  tab.press("p")
+  expect tab.is_visible("Tonight’s bulletin")
+}
+
+test "one press of Escape pauses, though a tooltip is showing" {
+  tab = start()
+  button = each("Pause", "Turn sound off", "How to play")
+  if each("pointer", "tab") == "pointer" {
+    tab.hover(button)
+  } else {
+    tab.focus(if button == "Turn sound off" { "Pause" } else { "Turn sound off" })
+    tab.press(if button == "Pause" { "shift+tab" } else { "tab" })
+  }
+
+  wait(1s)
+  expect tab.has_text(role(:tooltip), button) and tab.is_visible("LIVE")
+  tab.press("escape")
+  expect tab.is_visible("Back on air") and not tab.is_visible(role(:tooltip))
+  held_at = offset(tab, ".script").1
+  wait(1s)
+  expect offset(tab, ".script").1 == held_at
+}
+
+test "whatever has the pointer or the focus, and whatever is held, one press of Escape pauses" {
+  set_time_limit(3m)
+  tab = start()
+  is_pointer = each(true, false)
+  for position in 1..=tab.count(css("button")) {
+    button = css(".tools button:nth-child({position})")
+    for held in ["x", "shift", "ctrl", "alt"] {
+      tab.key_down(held)
+      tab.hover(css(".screen"))
+      if is_pointer { tab.hover(button) } else { tab.focus(button) }
+      wait(350ms)
+      expect tab.is_visible("LIVE")
+
+      tab.key_down("escape")
+      tab.key_repeat("escape")
+      expect tab.is_visible("Back on air") and not tab.is_visible(role(:tooltip))
+      tab.key_up("escape")
+      tab.key_up(held)
+      tab.press("p")
+    }
+  }
+}
+
+test "Escape resumes a paused run once, however long it's held" {
+  tab = start()
+  tab.press("escape")
+  tab.key_down("escape")
+  expect tab.is_visible("LIVE")
+  tab.key_repeat("escape")
+  expect tab.is_visible("LIVE")
+}
+
+test "Escape closes the help, and leaves the run paused" {
+  tab = start()
+  tab.click("How to play")
+  expect tab.is_visible("Got it")
+  tab.press("escape")
+  expect not tab.is_visible("Got it") and tab.is_visible("Back on air")
+}
+
+// Scrolling a transcript.
 
 // How far the transcript is scrolled from its top.
 fn scrolled(tab: BrowserTab) -> F64 {

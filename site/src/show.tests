@@ -1,5 +1,5 @@
-import test_tabs { BrowserTab, wait }
-import ./helpers { offset, start }
+import test_tabs { BrowserTab, css, wait }
+import ./helpers { finish, land_on, next_words, offset, start }
 
 with test_tabs
 
@@ -8,6 +8,54 @@ fn rise_in(tab: BrowserTab, time: Duration) -> Int {
   before = offset(tab, ".script").1
   wait(time)
   ((before - offset(tab, ".script").1) * 1000.0).round().to_int() else panic("that isn't a number")
+}
+
+test "a pause holds the run and hides the words, and it carries on from the same place" {
+  set_time_limit(2m)
+  tab = start()
+  wait(3s)
+  words = next_words(tab)
+  match each("p", "escape", "button", "hide") {
+    "button" => tab.click("Pause")
+    "hide" => {
+      tab.hide()
+      tab.show()
+    }
+    pressed => tab.press(pressed)
+  }
+
+  held_at = offset(tab, ".script").1
+  wait(1m)
+  expect offset(tab, ".script").1 == held_at and next_words(tab) == []
+  tab.click("Back on air")
+  wait(1s)
+  expect 20.0 < held_at - offset(tab, ".script").1 < 30.0 and next_words(tab) == words
+}
+
+test "a jump to a clicked word survives a pause" {
+  tab = start()
+  word = next_words(tab)[0]
+  first_letter = helpers.slab_edges(tab, 0).0 + helpers.cell_width / 2.0
+  helpers.click_at(tab, first_letter, helpers.next_line_y(tab))
+  wait(150ms)
+  tab.press("p")
+  tab.press("p")
+  wait(2s)
+  expect tab.texts(css(".read text")) == [word]
+}
+
+test "the next run starts afresh, even if a key was held as the last one ended" {
+  set_time_limit(2m)
+  tab = start()
+  first_line = next_words(tab)
+  _ = land_on(tab, [:verb])
+  expect test_tabs.becomes_true(30s, () => helpers.next_line_y(tab) < 104.0)
+  tab.key_down("left")
+  finish(tab)
+  tab.click("Go live again")
+  wait(1s)
+  expect next_words(tab) != first_line and offset(tab, ".cursor") == (320.0, 240.0)
+  expect tab.texts(css(".gauges dd")) == ["0", "×1", "1.0"] and tab.count(css(".read")) == 0
 }
 
 // No step of a test takes the focus to another window. But Tab goes on from the page's last button

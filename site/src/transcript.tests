@@ -126,27 +126,6 @@ test "a silent run says so, and has nothing to copy" {
   expect tab.has_text(css(".stories"), "Dead air.") and tab.is_disabled("Copy text")
 }
 
-test "a late press of Space doesn't throw the transcript away" {
-  tab = start()
-  finish(tab)
-  tab.press("space")
-  expect tab.is_visible("Tonight’s bulletin")
-}
-
-test "the next run starts afresh, even if a key was held as the last one ended" {
-  set_time_limit(2m)
-  tab = start()
-  first_line = next_words(tab)
-  _ = land_on(tab, [:verb])
-  expect test_tabs.becomes_true(30s, () => helpers.next_line_y(tab) < 104.0)
-  tab.key_down("left")
-  finish(tab)
-  tab.click("Go live again")
-  wait(1s)
-  expect next_words(tab) != first_line and helpers.offset(tab, ".cursor") == (320.0, 240.0)
-  expect tab.texts(css(".gauges dd")) == ["0", "×1", "1.0"] and tab.count(css(".read")) == 0
-}
-
 test "equalling the record isn't a new one" {
   tab = start()
   viewers = 1100 - 100 * land_on(tab, [:noun, :adjective]).size

@@ -1,7 +1,7 @@
 // Links, and the bulletin that the page keeps in its address. rules/link.tests has a link's text.
 import test_tabs { css, open_tab, wait }
 import ./helpers { copy_link, damage_notice, figures, finish, follow, land_on, start }
-import ./rules/helpers as rule_helpers { cactus_link, squid_link, squid_route }
+import ./rules/helpers as rule_helpers { cactus_link, cow_link, squid_link, squid_route }
 
 with test_tabs
 
@@ -39,6 +39,13 @@ test "a finished run's link shows its words and its audience, to a friend and af
 
   expect friend.count(css(".record")) == 0 and friend.stored(:local, "best audience") is none
   expect tab.texts(css(".record")) == ["Your record 3,900 viewers"]
+}
+
+test "a link opens among other parameters, and is copied on without them" {
+  tab = open_tab("/?utm_source=chat&bulletin={cow_link}&fbclid=abc#top")
+  expect tab.texts(css(".stories p")) == ["YOUR COW JUGGLES"]
+    and tab.is_visible("Beat 1,900 viewers")
+  expect copy_link(tab) == "/?bulletin={cow_link}"
 }
 
 test "an older link has no figures and no challenge, and neither has the one that's copied from it" {
@@ -92,6 +99,12 @@ test "a damaged link says so, and the game can still be played" {
   tab = open_tab("/?bulletin=pig-weds-nas")
   expect tab.is_visible(damage_notice)
   expect tab.is_visible("Go live")
+}
+
+test "an empty bulletin is a damaged link, and an address with no bulletin isn't" {
+  (query, is_damaged) = each(("?bulletin=", true), ("?utm_source=chat", false))
+  tab = open_tab("/{query}")
+  expect tab.is_visible("Go live") and tab.is_visible(damage_notice) == is_damaged
 }
 
 test "a copied link that's cut short shows no bulletin, and says that it's damaged" {

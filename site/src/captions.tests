@@ -23,3 +23,12 @@ test "the picture behind her is of what she has named" {
   pictures = name_something(tab).filter_map(text => lexicon.look_up(text)?.picture)
   expect tab.texts(css(".inset text")) == [pictures.join("")]
 }
+
+test "a long story's headline and pictures are of its end, and the ticker has all of it" {
+  story = "SUSPICIOUS WEATHERMAN HYPNOTISES HOLLYWOOD WHENEVER PIG WEDS NASA AGAIN."
+  link = "71-suspicious-weatherman-hypnotises-hollywood-whenever-pig-weds-nasa-again"
+  tab = test_tabs.open_tab("/?bulletin={link}")
+  expect tab.texts(css(".headline")) == ["… HYPNOTISES HOLLYWOOD WHENEVER PIG WEDS NASA AGAIN."]
+  expect tab.texts(css(".inset text")) == ["🎬", "🐷", "🚀"]
+  expect tab.texts(css(".ticker span, .stories p")) == [story, story]
+}

@@ -1,6 +1,8 @@
 import test_tabs { BrowserTab, css, open_tab, wait }
 import ./helpers { copy_link, figures, finish, follow, press, take_challenge }
-import ./rules/helpers as rule_helpers { cactus_link, cactus_route, cactus_stories, squid_link }
+import ./rules/helpers as rule_helpers {
+  cactus_link, cactus_route, cactus_stories, cow_link, squid_link,
+}
 
 with test_tabs
 
@@ -155,4 +157,37 @@ test "trying again meets the same rival, and not my last run" {
   follow(tab, cactus_route)
   finish(tab)
   expect tab.texts(css(".record, .verdict")) == ["Your record 5,800 viewers", "A dead heat"]
+}
+
+test "a stumble ties with a rival who won nobody, and sets no record" {
+  set_time_limit(2m)
+  direction = "[ BLUE MARKS SHOW YOUR RIVAL’S WORDS ]"
+  alone = helpers.start()
+  expect alone.is_visible("[ JUMP DOWN TO A WORD ]") and not alone.is_visible(direction)
+  alone.close()
+
+  tab = open_tab("/?bulletin=17-330359800-indoors")
+  press(tab, "Beat 0 viewers")
+  expect tab.is_visible(direction)
+  follow(tab, "OUTWITS")
+  expect tab.texts(css(".award")) == ["FASTER!"]
+  finish(tab)
+  expect tab.texts(css(".record, .verdict")) == ["A dead heat"]
+  expect tab.address() == "/?bulletin=17-330359800-outwits"
+}
+
+test "a lost challenge can set my record, which a silent try then leaves alone" {
+  set_time_limit(2m)
+  tab = take_challenge("/?bulletin={cow_link}")
+  follow(tab, "SANTA INFLATES")
+  finish(tab)
+  expect tab.texts(css(".record, .verdict"))
+    == ["New record 900 viewers", "You lost by 1,000 viewers"]
+  expect tab.address() == "/?bulletin=26-330359800v2-santa-inflates"
+
+  press(tab, "Try again")
+  finish(tab)
+  expect tab.texts(css(".record, .verdict"))
+    == ["Your record 900 viewers", "You lost by 1,900 viewers"]
+  expect tab.address() == "/?bulletin={cow_link}"
 }

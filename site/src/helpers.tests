@@ -194,3 +194,5 @@ pub fn in_small_windows(tab: BrowserTab, check: fn(Int)) {
     }
   }
 }
+
+pub fn her_look(tab: BrowserTab) -> Text { tab.name_of(css(".studio svg")) }

@@ -161,12 +161,13 @@ test "a pause key that's held down pauses once" {
   expect tab.is_visible("Back on air")
 }
 
-test "P neither starts a run nor dismisses a transcript" {
+test "P and Escape neither start a run nor dismiss a transcript" {
+  key = each("p", "escape")
   tab = open_tab("/")
-  tab.press("p")
+  tab.press(key)
   tab.click("Go live")
   finish(tab)
-  tab.press("p")
+  tab.press(key)
   expect tab.is_visible("Tonight’s bulletin")
 }
 
@@ -221,6 +222,18 @@ test "Escape resumes a paused run once, however long it's held" {
   expect tab.is_visible("LIVE")
 }
 
+test "in a pause, Escape first closes a tooltip that's showing" {
+  tab = start()
+  tab.press("p")
+  tab.hover("How to play")
+  wait(1s)
+  expect tab.is_visible(role(:tooltip))
+  tab.press("escape")
+  expect not tab.is_visible(role(:tooltip)) and tab.is_visible("Back on air")
+  tab.press("escape")
+  expect tab.is_visible("LIVE")
+}
+
 test "Escape closes the help, and leaves the run paused" {
   tab = start()
   tab.click("How to play")
@@ -250,6 +263,20 @@ test "the keys scroll a link's long transcript as soon as it shows" {
   expect lies_within(tab, ".stories p:last-of-type", ".stories")
   tab.press("home")
   expect becomes_true(2s, () => scrolled(tab) == 0.0)
+}
+
+test "Space and the keys with Shift don't scroll a transcript, and ↓ scrolls it by 40 pixels" {
+  tab = open_tab("/?bulletin={"pig-weds-nasa-again-".repeat(39)}pig-weds-nasa-again")
+  tab.resize(390, 700)
+  wait(1s)
+  for key in ["shift+end", "shift+down", "space"] {
+    tab.press(key)
+    wait(500ms)
+    expect scrolled(tab) == 0.0
+  }
+
+  tab.press("down")
+  expect becomes_true(2s, () => scrolled(tab) == 40.0)
 }
 
 test "late jumps leave a challenge's result alone, and End then shows the rival's last story" {

@@ -119,3 +119,17 @@ test "a record that can't be saved is reported in the studio, until that's dismi
   tab.click("Dismiss")
   expect tab.count(css(notices)) == 0
 }
+
+test "a very short window scrolls to the notice of a failed save" {
+  tab = helpers.start()
+  tab.resize(320, 256)
+  tab.scroll_by(css(".screen"), 0.0, 5000.0)
+  expect test_tabs.becomes_true(2s, () => tab.bounding_box(css(".studio")).y < -20.0)
+  tab.set_storage_full(true)
+  tab.press("m")
+  wait(500ms)
+
+  // A page scrolls by whole pixels.
+  notice = tab.bounding_box(css(notices))
+  expect notice.y > -1.0 and notice.y + notice.height <= 256.0
+}

@@ -1,4 +1,5 @@
 import test_tabs { css, open_tab, wait }
+import ./helpers { her_look }
 
 with test_tabs
 
@@ -16,6 +17,19 @@ test "a friend's link shows their bulletin, and she reads it from the top" {
   expect tab.texts(css(".inset text")) == ["🐷", "🚀"]
   wait(5s)
   expect tab.is_visible("Play it back")
+}
+
+test "the studio follows a playback, and goes off air again after it" {
+  tab = open_tab("/?bulletin=19-pig-weds-nasa-again")
+  tab.click("Play it back")
+  expect test_tabs.becomes_true(2s, () => tab.texts(css(".bubble text")) == ["WEDS"])
+  expect tab.texts(css(".lower-third > *, .lamp")) == ["BREAKING NEWS", "PIG WEDS", "REPLAY"]
+  expect her_look(tab) == "The newsreader is calm"
+
+  expect test_tabs.becomes_true(2s, () => tab.texts(css(".bubble text")) == ["AGAIN."])
+  expect her_look(tab) == "The newsreader is pleased"
+  wait(3s)
+  expect tab.texts(css(".lamp")) == ["OFF AIR"] and her_look(tab) == "The newsreader is mortified"
 }
 
 test "the transcript and its copy stay whole while she's partway through reading it" {

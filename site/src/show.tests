@@ -1,5 +1,5 @@
 import test_tabs { BrowserTab, css, wait }
-import ./helpers { finish, land_on, next_words, offset, start }
+import ./helpers { damage_notice, finish, land_on, next_words, offset, start }
 
 with test_tabs
 
@@ -8,6 +8,30 @@ fn rise_in(tab: BrowserTab, time: Duration) -> Int {
   before = offset(tab, ".script").1
   wait(time)
   ((before - offset(tab, ".script").1) * 1000.0).round().to_int() else panic("that isn't a number")
+}
+
+test "a run goes from standing by to its transcript, and a damaged link's notice never comes back" {
+  set_time_limit(2m)
+  tab = test_tabs.open_tab("/?bulletin=5-x")
+  expect tab.is_visible(damage_notice)
+  expect tab.texts(css(".lower-third b, .ticker, .lamp"))
+    == ["COMING UP", "TELEPROMPTER “COMPLETELY UNDER CONTROL”, SAYS STATION", "STAND BY"]
+
+  helpers.press(tab, "Go live")
+  always(
+    () => not tab.is_visible(damage_notice),
+    () => {
+      tab.press("p")
+      expect tab.texts(css(".lamp")) == ["STAND BY"] and tab.is_visible("We’ll be right back")
+      tab.click("Back on air")
+      helpers.go_off_air(tab)
+      expect tab.is_visible("We are experiencing technical difficulties")
+      finish(tab)
+    },
+  )
+
+  expect tab.count(css(".sheet button")) == 4
+  expect tab.texts(css(".sheet button:enabled")) == ["Go live again"]
 }
 
 test "a pause holds the run and hides the words, and it carries on from the same place" {

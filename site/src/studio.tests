@@ -1,9 +1,7 @@
-import test_tabs { BrowserTab, css, wait }
-import ./helpers { land_on, start }
+import test_tabs { css, wait }
+import ./helpers { her_look, land_on, start }
 
 with test_tabs
-
-fn her_look(tab: BrowserTab) -> Text { tab.name_of(css(".studio svg")) }
 
 test "she says the word that's landed on, and then falls silent" {
   tab = start()

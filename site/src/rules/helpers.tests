@@ -48,6 +48,9 @@ pub const squid_seed = Seed { edition: :second, number: 330_359_800 }
 pub const squid_route = "YOUR TIPSY SQUID JUGGLES BADGER ONLINE. _ SOCK"
 pub const squid_link = "55-330359800v2-your-tipsy-squid-juggles-badger-online1sock"
 
+// A shorter run on it, which wins 1,900 viewers.
+pub const cow_link = "28-330359800v2-your-cow1juggles"
+
 fn fall_through(edit run: Game) {
   expect jump_to(edit run, run.lines[run.next_index].platforms[0].span().right + 16) is none
 }

@@ -1,8 +1,8 @@
 // The state of the page: the run that's being played, and the loop that drives it.
-import router
-import storage
+import ./address
 import ./delivery
 import ./playback
+import ./record
 import ./rules/controls { Controls, Key }
 import ./rules/cursor { pixel }
 import ./rules/game { Game }
@@ -19,13 +19,6 @@ pub var phase = Phase.standing_by
 pub var run = new_run()
 pub var player = Controls()
 
-live best = storage.slot("best audience", 0)
-pub live best_audience = @best.value
-
-// The record that the last run set, if it did. Another tab may have beaten it since.
-var record_set: Int? = none
-pub live is_record = @record_set == @best_audience
-
 // The link that was in the address as the page loaded: a friend's, or the player's own from
 // before a reload. It lasts until the player goes live.
 pub var received: Link? = none
@@ -40,12 +33,18 @@ pub live spoken = @received?.bulletin() else @run.bulletin
 pub live aired = playback.so_far else @spoken
 
 task open_link {
-  @received = link.decode(router.query("bulletin") else return)
-  if @received is none { @is_link_damaged = true } else { @phase = :off_air }
+  match address.contents() {
+    :no_link => {}
+    :damaged_link => @is_link_damaged = true
+    :whole_link(opened) => {
+      @received = opened
+      @phase = :off_air
+    }
+  }
 }
 
 // What a link to the bulletin on the sheet carries.
-pub fn link_text() -> Text { link.encode(@received else :challenge(Recording.of(@run))) }
+pub fn current_link() -> Link { @received else :challenge(Recording.of(@run)) }
 
 fn new_run() -> Game { Game(Seed.latest(Random.below(1_000_000_000))) }
 
@@ -77,10 +76,10 @@ fn go_on_air(press: Press) {
 fn reset(take opponent: Recording?) {
   playback.stop()
   if opponent is some(recorded) {
-    router.replace("?bulletin={link.encode(:challenge(recorded))}")
+    address.keep(:challenge(recorded))
     @run = Game(recorded.seed)
   } else {
-    router.replace("?")
+    address.clear()
     @run = new_run()
   }
 
@@ -141,13 +140,11 @@ fn ms_between(last_frame: F64, now: F64) -> Int {
 }
 
 fn cut_off() {
-  viewers = @run.ratings.viewers
-  @record_set = if viewers > @best_audience { viewers } else { none }
-  if @record_set is not none { @best.change(it => it = max(it, viewers)) }
+  record.submit(@run.ratings.viewers)
   delivery.play(:test_tone)
 
   // The address keeps the bulletin, so that a reload doesn't lose it.
-  if not @run.bulletin.said.is_empty() { router.replace("?bulletin={link_text()}") }
+  if not @run.bulletin.said.is_empty() { address.keep(current_link()) }
   @phase = :cut_off
 }
 

@@ -1,15 +1,17 @@
 // The sheet that ends a run, with all that she said.
 import browser
 import icons { Icon }
+import ./address
 import ./by_hand { CopyByHand }
 import ./captions { Words }
 import ./copier { Copier }
 import ./more_below { MoreBelow }
+import ./playback
+import ./record
 import ./rules/bulletin { Bulletin }
 import ./rules/recording { Recording }
 import ./rules/rivalry
 import ./show { Press }
-import ./playback
 
 // The sheet takes the focus, and not a button, so that one last jump can't throw it away unread.
 pub view Transcript(spoken: Bulletin) {
@@ -112,7 +114,7 @@ view Buttons(spoken: Bulletin) {
     <button disabled={is_silent} on.click={copy_text(spoken.transcript(), "Transcript copied")}>
       <Icon name={icons.clipboard}/>"Copy text"
     </button>
-    <button disabled={is_silent} on.click={copy_text(address(), "Link copied")}>
+    <button disabled={is_silent} on.click={copy_text(address.to_share(show.current_link()), "Link copied")}>
       <Icon name={icons.link}/>"Copy link"
     </button>
     <NextRun/>
@@ -152,15 +154,11 @@ view NextRun() {
   </div>
 }
 
-fn address() -> Text {
-  "{window.location.origin}{window.location.pathname}?bulletin={show.link_text()}"
-}
-
 view Record() {
-  if show.best_audience == 0 { return }
-  <p class="record" class.broken={show.is_record}>
-    if show.is_record { "New record " } else { "Your record " }
-    <b>"{show.best_audience.with_commas()} viewers"</b>
+  if record.audience == 0 { return }
+  <p class="record" class.broken={record.is_new}>
+    if record.is_new { "New record " } else { "Your record " }
+    <b>"{record.audience.with_commas()} viewers"</b>
   </p>
 }
 

@@ -1,4 +1,5 @@
 // The figures and the hint that go with a run.
+import ./playing
 import ./rules/grammar { Stage }
 import ./rules/link { Link }
 import ./rules/recording { Recording }
@@ -15,10 +16,10 @@ table wanted(stage: Stage) -> Str {
   :complete                               => "End the sentence, or keep it going"
 }
 
-live viewers = show.run.ratings.viewers
-live multiplier = show.run.ratings.multiplier
-live speed = F64(show.run.scroll.speed) / F64(scroll.first_speed)
-live stumbles = show.run.bulletin.stumbles()
+live viewers = playing.run.ratings.viewers
+live multiplier = playing.run.ratings.multiplier
+live speed = F64(playing.run.scroll.speed) / F64(scroll.first_speed)
+live stumbles = playing.run.bulletin.stumbles()
 
 const no_figure = "–"
 
@@ -54,7 +55,7 @@ view LinkFigures(received: Link) {
 }
 
 view RivalFigures(rival: Recording) {
-  live lead = rivalry.lead(show.run, rival)
+  live lead = rivalry.lead(playing.run, rival)
 
   <div class="to-beat"><dt>"To beat"</dt><dd>{rival.viewers.with_commas()}</dd></div>
   <div class="lead">
@@ -68,5 +69,5 @@ fn signed(lead: Int) -> Text {
 }
 
 pub view Hint() {
-  <p class="hint"><b>"Next"</b><span>{wanted(show.run.bulletin.stage)}</span></p>
+  <p class="hint"><b>"Next"</b><span>{wanted(playing.run.bulletin.stage)}</span></p>
 }

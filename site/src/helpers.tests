@@ -196,3 +196,10 @@ pub fn in_small_windows(tab: BrowserTab, check: fn(Int)) {
 }
 
 pub fn her_look(tab: BrowserTab) -> Text { tab.name_of(css(".studio svg")) }
+
+// How far the script rises in this time, in thousandths of a pixel.
+pub fn rise_in(tab: BrowserTab, time: Duration) -> Int {
+  before = offset(tab, ".script").1
+  wait(time)
+  ((before - offset(tab, ".script").1) * 1000.0).round().to_int() else panic("that isn't a number")
+}

@@ -1,5 +1,6 @@
 // What the keyboard does.
 import browser
+import ./playing
 import ./rules/controls { Key }
 import ./show
 import ./toolbar
@@ -38,13 +39,13 @@ pub fn press(event: KeyEvent) {
   if show.phase is not :on_air | :cut_off { return }
   if steering_key(event.code) is some(key) {
     event.prevent_default()
-    show.hold(key)
+    playing.hold(key)
   } else if event.code is "ArrowDown" | "KeyS" | "Space" {
     event.prevent_default()
-    if not event.repeat { show.jump() }
+    if not event.repeat { playing.jump() }
   }
 }
 
 pub fn release(event: KeyEvent) {
-  if steering_key(event.code) is some(key) { show.release(key) }
+  if steering_key(event.code) is some(key) { playing.release(key) }
 }

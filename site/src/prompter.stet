@@ -1,4 +1,5 @@
 // The teleprompter's screen, where the game is played.
+import ./playing
 import ./rules/cursor { Cursor, pixel }
 import ./rules/game { Landing, line_y, slab_height }
 import ./rules/grammar { can_continue }
@@ -8,23 +9,23 @@ import ./rules/scroll { screen_height }
 import ./show
 
 // The lines above this one have left the screen.
-live first_shown = max(0, (show.run.scroll.top / pixel - line_y(0)) / game.line_spacing)
-live next_index = show.run.next_index
-live lines_written = show.run.lines.size
-live is_standing = show.run.cursor.footing is not none
+live first_shown = max(0, (playing.run.scroll.top / pixel - line_y(0)) / game.line_spacing)
+live next_index = playing.run.next_index
+live lines_written = playing.run.lines.size
+live is_standing = playing.run.cursor.footing is not none
 
 // The player is shown which words fit until they've finished a story.
-live is_coaching = show.run.bulletin.finished_stories() == 0
+live is_coaching = playing.run.bulletin.finished_stories() == 0
 
 fn to_pixels(units: Int) -> F64 { F64(units) / F64(pixel) }
 
 // The event gives pixels of the window, and the screen may be drawn at any size.
 fn aim_at(event: PointerEvent) {
-  if event.button != 0 { return }
+  if event.button != 0 or not show.takes_clicks { return }
   scale = F64(line_width) / event.width
   x = (event.x * scale).round().to_int_clamped(0, line_width)
   y = (event.y * scale).round().to_int_clamped(0, screen_height)
-  show.aim(x, y)
+  playing.aim(x, y)
 }
 
 pub view Screen() {
@@ -36,21 +37,21 @@ pub view Screen() {
     on.pointerdown={aim_at(event)}
   >
     <TopEdge/>
-    <g class="script" transform="translate(0 {-to_pixels(show.run.scroll.top)})">
+    <g class="script" transform="translate(0 {-to_pixels(playing.run.scroll.top)})">
       <CueMark/>
       <Trail/>
       if show.rival is some(rival) { <RivalsRoute rival={rival}/> }
-      for landing in show.run.landings {
+      for landing in playing.run.landings {
         if landing.line_index >= @first_shown { <ReadWord landing={landing}/> }
       }
-      for index in @next_index..show.run.lines.size { <UnreadLine index={index}/> }
-      for aim in show.player.aims {
+      for index in @next_index..playing.run.lines.size { <UnreadLine index={index}/> }
+      for aim in playing.controls.aims {
         <path class="aim" d="M{aim.x} {line_y(aim.line_index) - 3}l-7 -11h14z"/>
       }
-      if show.run.landings.last() is some(latest) {
+      if playing.run.landings.last() is some(latest) {
         <Award key={latest.line_index} landing={latest}/>
       }
-      <Player player={show.run.cursor}/>
+      <CursorFigure figure={playing.run.cursor}/>
     </g>
   </svg>
 }
@@ -71,7 +72,7 @@ view CueMark() {
 
 // The top of the screen glows more as the cursor nears it.
 view TopEdge() {
-  live alarm = (100 - show.run.depth() / 3).clamp(12, 100)
+  live alarm = (100 - playing.run.depth() / 3).clamp(12, 100)
 
   <linearGradient id="glow" x2="0" y2="1">
     <stop offset="0" stop-color="#ff2540" stop-opacity="0.8"/>
@@ -82,8 +83,8 @@ view TopEdge() {
 
 // A thread joins the words of each story, so that the eye can follow it down the screen.
 view Trail() {
-  for i in 1..show.run.landings.size {
-    (from, to) = (show.run.landings[i - 1], show.run.landings[i])
+  for i in 1..playing.run.landings.size {
+    (from, to) = (playing.run.landings[i - 1], playing.run.landings[i])
     if to.line_index < @first_shown or from.said.ends_story() { continue }
     (x1, y1) = (from.platform.span().middle(), line_y(from.line_index) + slab_height)
     (x2, y2) = (to.platform.span().middle(), line_y(to.line_index))
@@ -100,7 +101,7 @@ view RivalsRoute(rival: Recording) {
 
 // A spent line isn't drawn, so the rival's word stays behind for the mark to point to.
 view RivalsWord(landing: Landing, is_last: Bool) {
-  live is_shared = show.run.landings.any(mine => {
+  live is_shared = playing.run.landings.any(mine => {
     mine.line_index == landing.line_index and mine.platform == landing.platform
   })
 
@@ -138,8 +139,8 @@ view LastWordLabel(middle: Int) {
 
 view UnreadLine(index: Int) {
   <g class="line" class.next={index == @next_index} transform="translate(0 {line_y(index)})">
-    for platform in show.run.lines[index].platforms key platform.column {
-      fits = can_continue(show.run.bulletin.stage, platform.word.part)
+    for platform in playing.run.lines[index].platforms key platform.column {
+      fits = can_continue(playing.run.bulletin.stage, platform.word.part)
       <g class="word" class.suggested={@is_coaching and index == @next_index and fits}>
         <Slab platform={platform}/><Letters platform={platform}/>
       </g>
@@ -191,11 +192,11 @@ view Award(landing: Landing) {
   </text>
 }
 
-view Player(player: Cursor) {
+view CursorFigure(figure: Cursor) {
   <g
     class="cursor"
-    class.airborne={player.footing is none}
-    transform="translate({to_pixels(player.x)} {to_pixels(player.y)})"
+    class.airborne={figure.footing is none}
+    transform="translate({to_pixels(figure.x)} {to_pixels(figure.y)})"
   >
     <g class="figure">
       <rect

@@ -4,6 +4,7 @@ import ./captions { Headline, Inset, Ticker }
 import ./delivery
 import ./newsreader { Mood, Newsreader }
 import ./playback
+import ./playing
 import ./show
 
 // She gets nervous as the cursor comes this close to the top of the prompter, in pixels.
@@ -20,8 +21,8 @@ fn current_mood() -> Mood {
 
   match show.phase {
     :cut_off | :off_air if playback.so_far is none => :mortified
-    :on_air if show.run.depth() < panicking_depth => :panicked
-    :on_air if show.run.depth() < worrying_depth => :worried
+    :on_air if playing.run.depth() < panicking_depth => :panicked
+    :on_air if playing.run.depth() < worrying_depth => :worried
     else => :calm
   }
 }

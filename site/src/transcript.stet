@@ -7,6 +7,7 @@ import ./captions { Words }
 import ./copier { Copier }
 import ./more_below { MoreBelow }
 import ./playback
+import ./playing
 import ./record
 import ./rules/bulletin { Bulletin }
 import ./rules/recording { Recording }
@@ -60,7 +61,7 @@ view Stories(spoken: Bulletin) {
 }
 
 view Verdict(rival: Recording) {
-  live outcome = rivalry.outcome(show.run, rival)
+  live outcome = rivalry.outcome(playing.run, rival)
 
   <p class="verdict" class.won={@outcome is :won(_)} class.lost={@outcome is :lost(_)}>
     match @outcome {

@@ -32,7 +32,7 @@ view Page() {
       <section class="prompter" aria-label="Prompter">
         <div class.covered={show.phase != :on_air}><prompter.Screen/><Hint/></div>
         match show.phase {
-          :standing_by => <TitleCard/>
+          :standing_by(is_link_damaged) => <TitleCard is_link_damaged={is_link_damaged}/>
           :on_air => {}
           :paused => <PauseCard/>
           :cut_off => <TestCard/>

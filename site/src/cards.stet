@@ -2,7 +2,7 @@
 import widgets/shortcuts { KeyCaps }
 import ./show { Press }
 
-pub view TitleCard() {
+pub view TitleCard(is_link_damaged: Bool) {
   <div class="cover">
     <Demonstration/>
     <p class="pitch">
@@ -10,7 +10,7 @@ pub view TitleCard() {
       <strong>"She reads out every word you land on,"</strong>
       " so make a sentence, or she’ll stumble and the scroll will speed up."
     </p>
-    if show.is_link_damaged {
+    if is_link_damaged {
       <p id="damage" class="damage" role="alert">
         "That link’s bulletin is damaged, so she can’t read it."
       </p>
@@ -19,7 +19,7 @@ pub view TitleCard() {
     <button
       class="primary"
       autofocus
-      aria-describedby={if show.is_link_damaged { some("damage") } else { none }}
+      aria-describedby={if is_link_damaged { some("damage") } else { none }}
       on.click={show.go_live(Press.of(event))}
     >
       "Go live"
@@ -58,7 +58,7 @@ view Demonstration() {
 pub view PauseCard() {
   <div class="cover">
     <h2>"We’ll be right back"</h2>
-    <button id="back-on-air" class="primary" autofocus on.click={show.go_live(Press.of(event))}>
+    <button id="back-on-air" class="primary" autofocus on.click={show.resume(Press.of(event))}>
       "Back on air"
     </button>
   </div>

@@ -1,7 +1,6 @@
 // The figures and the hint that go with a run.
 import ./playing
 import ./rules/grammar { Stage }
-import ./rules/link { Link }
 import ./rules/recording { Recording }
 import ./rules/rivalry
 import ./rules/scroll
@@ -25,9 +24,17 @@ const no_figure = "–"
 
 pub view Gauges() {
   <dl class="gauges">
-    if show.received is some(received) { <LinkFigures received={received}/> } else { <RunFigures/> }
-    // The lead leaves out the lines that weren't reached, so it would be at odds with the result.
-    if show.rival is some(rival) and show.phase != :off_air { <RivalFigures rival={rival}/> }
+    match show.programme {
+      :solo => <RunFigures/>
+      :challenge(rival) => {
+        <RunFigures/>
+        // The lead leaves out the lines that weren't reached, so it would be at odds with the
+        // result.
+        if show.phase != :off_air { <RivalFigures rival={rival}/> }
+      }
+      :invitation(rival) => <LinkFigures audience={rival.viewers.with_commas()}/>
+      :words_only(_) => <LinkFigures audience={no_figure}/>
+    }
   </dl>
 }
 
@@ -42,13 +49,7 @@ view RunFigures() {
   </div>
 }
 
-view LinkFigures(received: Link) {
-  audience = if received is :challenge(recorded) {
-    recorded.viewers.with_commas()
-  } else {
-    no_figure
-  }
-
+view LinkFigures(audience: Str) {
   <div><dt>"Viewers"</dt><dd>{audience}</dd></div>
   <div><dt>"Streak"</dt><dd>{no_figure}</dd></div>
   <div><dt>"Speed"</dt><dd>{no_figure}</dd></div>

@@ -40,7 +40,7 @@ pub view Screen() {
     <g class="script" transform="translate(0 {-to_pixels(playing.run.scroll.top)})">
       <CueMark/>
       <Trail/>
-      if show.rival is some(rival) { <RivalsRoute rival={rival}/> }
+      if show.programme is :challenge(rival) { <RivalsRoute rival={rival}/> }
       for landing in playing.run.landings {
         if landing.line_index >= @first_shown { <ReadWord landing={landing}/> }
       }
@@ -59,7 +59,7 @@ pub view Screen() {
 view CueMark() {
   <text class="direction" x="50%" y="120">"[ JUMP DOWN TO A WORD ]"</text>
   <text class="direction" x="50%" y="156">"[ FIRST STORY ONLY: GREEN WORDS FIT ]"</text>
-  if show.rival is not none {
+  if show.programme is :challenge(_) {
     <text class="direction" x="50%" y="192">"[ BLUE MARKS SHOW YOUR RIVAL’S WORDS ]"</text>
   }
 

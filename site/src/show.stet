@@ -4,39 +4,58 @@ import ./delivery
 import ./playback
 import ./playing
 import ./record
+import ./rules/bulletin { Bulletin }
 import ./rules/link { Link }
 import ./rules/recording { Recording }
+import ./rules/writer { Seed }
 
-pub type Phase = standing_by | on_air | paused | cut_off | off_air
+// What's on the prompter: the title card, the run, the pause card, the test card or the transcript.
+pub type Phase = standing_by(is_link_damaged: Bool) | on_air | paused | cut_off | off_air
 
-pub var phase = Phase.standing_by
+// Whose bulletin it is. A link may be a friend's, or the player's own from before a reload.
+pub type Programme =
+  // The player's run, with nobody to beat.
+  | solo
+  // The player's run against a rival's, from its start until they leave its result.
+  | challenge(rival: Recording)
+  // A link to a run, whose challenge hasn't been taken yet.
+  | invitation(rival: Recording)
+  // An older link, which has no challenge.
+  | words_only(Bulletin)
 
-// The link that was in the address as the page loaded: a friend's, or the player's own from
-// before a reload. It lasts until the player goes live.
-pub var received: Link? = none
-pub var is_link_damaged = false
+pub var phase = Phase.standing_by(false)
+pub var programme = Programme.solo
 
-// The run to beat, from the start of a challenge until the player leaves its result.
-pub var rival: Recording? = none
-
-pub live spoken = @received?.bulletin() else playing.run.bulletin
+pub live spoken = match @programme {
+  :solo | :challenge(_) => playing.run.bulletin
+  :invitation(rival) => rival.bulletin
+  :words_only(words) => words
+}
 
 // As much of the bulletin as the studio is showing.
 pub live aired = playback.so_far else @spoken
 
-task open_link {
-  match address.contents() {
-    :no_link => {}
-    :damaged_link => @is_link_damaged = true
-    :whole_link(opened) => {
-      @received = opened
-      @phase = :off_air
-    }
+pub fn link_to_bulletin() -> Link {
+  match @programme {
+    :solo | :challenge(_) => :challenge(Recording.of(playing.run))
+    :invitation(rival) => :challenge(rival)
+    :words_only(words) => :words(words)
   }
 }
 
-// What a link to the bulletin on the sheet carries.
-pub fn current_link() -> Link { @received else :challenge(Recording.of(playing.run)) }
+task open_link {
+  match address.contents() {
+    :no_link => {}
+    :damaged_link => @phase = :standing_by(true)
+    :whole_link(opened) => {
+      @phase = :off_air
+      @programme = match opened {
+        :challenge(rival) => :invitation(rival)
+        :words(words) => :words_only(words)
+      }
+    }
+  }
+}
 
 // What started or resumed a run.
 pub type Press = key | pointer
@@ -46,44 +65,29 @@ pub fn Press.of(click: PointerEvent) -> Press {
   if click.click_count == 0 { :key } else { :pointer }
 }
 
+// Starts the run that has been dealt.
 pub fn go_live(press: Press) {
-  if @phase == :off_air { reset(none) }
+  delivery.open_programme()
   go_on_air(press)
 }
 
-pub fn challenge(recorded: Recording, press: Press) {
-  reset(recorded)
-  go_on_air(press)
-}
-
-fn go_on_air(press: Press) {
-  if @phase != :paused { delivery.open_programme() }
-  @phase = :on_air
-  if press == :pointer { ignore_clicks() } else { ignore_clicks.stop() }
+pub fn start_fresh_run(press: Press) {
+  address.clear()
+  @programme = :solo
+  replace_run(playing.fresh_seed(), press)
 }
 
 // The run gets nothing from its rival but the seed.
-fn reset(take opponent: Recording?) {
-  playback.stop()
-  if opponent is some(recorded) {
-    address.keep(:challenge(recorded))
-    playing.deal(recorded.seed)
-  } else {
-    address.clear()
-    playing.deal(playing.fresh_seed())
-  }
-
-  @received = none
-  @rival = opponent
+pub fn start_challenge(rival: Recording, press: Press) {
+  address.keep(:challenge(rival))
+  @programme = :challenge(rival)
+  replace_run(rival.seed, press)
 }
 
-pub live takes_clicks = @phase == :on_air and not ignore_clicks.running
-
-// The second half of a double click on a card's button isn't meant for the word that's under it.
-action ignore_clicks() {
-  restart if running
-
-  await sleep(300ms)
+fn replace_run(seed: Seed, press: Press) {
+  playback.stop()
+  playing.deal(seed)
+  go_live(press)
 }
 
 // A key that's let go in another window is never reported, so a pause lets go of them all.
@@ -92,6 +96,24 @@ pub fn pause() {
   @phase = :paused
   playing.release_all()
 }
+
+pub fn resume(press: Press) {
+  if @phase == :paused { go_on_air(press) }
+}
+
+fn go_on_air(press: Press) {
+  @phase = :on_air
+  if press == :pointer { ignore_clicks() } else { ignore_clicks.stop() }
+}
+
+// The second half of a double click on a card's button isn't meant for the word that's under it.
+action ignore_clicks() {
+  restart if running
+
+  await sleep(300ms)
+}
+
+pub live takes_clicks = @phase == :on_air and not ignore_clicks.running
 
 task pause_when_left {
   loop {
@@ -112,7 +134,7 @@ fn cut_off() {
   delivery.play(:test_tone)
 
   // The address keeps the bulletin, so that a reload doesn't lose it.
-  if not playing.run.bulletin.said.is_empty() { address.keep(current_link()) }
+  if not playing.run.bulletin.said.is_empty() { address.keep(link_to_bulletin()) }
   @phase = :cut_off
 }
 

@@ -57,7 +57,7 @@ pub view Studio() {
 }
 
 table lamp_text(phase: show.Phase) -> Str {
-  :standing_by or :paused => "STAND BY"
+  :standing_by(_) or :paused => "STAND BY"
   :on_air                 => "LIVE"
   :cut_off or :off_air    => "OFF AIR"
 }

@@ -23,7 +23,7 @@ pub fn press(event: KeyEvent) {
 
 fn perform(chosen: Action) {
   match chosen {
-    :pause => if show.phase == :paused { show.go_live(:key) } else { show.pause() }
+    :pause => if show.phase == :paused { show.resume(:key) } else { show.pause() }
     :sound => delivery.toggle_sound()
     :help => {
       show.pause()

@@ -21,14 +21,14 @@ pub view Transcript(spoken: Bulletin) {
       <h2>"Tonight’s bulletin"</h2>
       <p class="tally">{tally(spoken)}</p>
       <Record/>
-      if show.rival is some(rival) { <Verdict rival={rival}/> }
+      if show.programme is :challenge(rival) { <Verdict rival={rival}/> }
     </header>
     <div id="stories" class="stories" tabindex="0" role="group" aria-label="What she said">
       <Stories spoken={spoken}/>
       if spoken.said.is_empty() {
         <em>"Dead air. Jump down to a word, and she’ll have something to say."</em>
       }
-      if show.rival is some(rival) { <RivalsBulletin rival={rival}/> }
+      if show.programme is :challenge(rival) { <RivalsBulletin rival={rival}/> }
       <MoreBelow/>
     </div>
     <Buttons spoken={spoken}/>
@@ -115,7 +115,7 @@ view Buttons(spoken: Bulletin) {
     <button disabled={is_silent} on.click={copy_text(spoken.transcript(), "Transcript copied")}>
       <Icon name={icons.clipboard}/>"Copy text"
     </button>
-    <button disabled={is_silent} on.click={copy_text(address.to_share(show.current_link()), "Link copied")}>
+    <button disabled={is_silent} on.click={copy_text(address.to_share(show.link_to_bulletin()), "Link copied")}>
       <Icon name={icons.link}/>"Copy link"
     </button>
     <NextRun/>
@@ -133,26 +133,28 @@ view Buttons(spoken: Bulletin) {
 
 // A challenge is the main button, where there's one to take.
 view NextRun() {
-  live offered = if show.received is some(:challenge(recorded)) {
-    some(recorded)
-  } else {
-    show.rival
-  }
-
   <div class="next-run">
-    if @offered is some(recorded) {
-      <button class="primary" on.click={show.challenge(recorded, Press.of(event))}>
-        if show.received is none {
-          "Try again"
-        } else {
-          "Beat {recorded.viewers.with_commas()} viewers"
-        }
-      </button>
+    match show.programme {
+      :solo => <FreshRun label="Go live again" class="primary"/>
+      :challenge(rival) => {
+        <Challenge label="Try again" rival={rival}/>
+        <FreshRun label="Go live again"/>
+      }
+      :invitation(rival) => {
+        <Challenge label="Beat {rival.viewers.with_commas()} viewers" rival={rival}/>
+        <FreshRun label="Make your own"/>
+      }
+      :words_only(_) => <FreshRun label="Make your own" class="primary"/>
     }
-    <button class.primary={@offered is none} on.click={show.go_live(Press.of(event))}>
-      if show.received is none { "Go live again" } else { "Make your own" }
-    </button>
   </div>
+}
+
+view Challenge(label: Str, rival: Recording) {
+  <button class="primary" on.click={show.start_challenge(rival, Press.of(event))}>{label}</button>
+}
+
+view FreshRun(label: Str, ...button) {
+  <button on.click={show.start_fresh_run(Press.of(event))} ...>{label}</button>
 }
 
 view Record() {

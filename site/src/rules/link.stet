@@ -14,13 +14,6 @@ import ./writer { Seed }
 
 pub type Link = words(Bulletin) | challenge(Recording)
 
-pub fn Link.bulletin(self) -> read Bulletin {
-  match self {
-    :words(spoken) => spoken
-    :challenge(recorded) => recorded.bulletin
-  }
-}
-
 const digits = ascii_set_where(byte => byte is '0'..='9')
 const letters = ascii_set_where(byte => byte is 'a'..='z')
 

@@ -20,10 +20,9 @@ with Speakers = BrowserSpeakers {}
 view Page() {
   <div
     class="page dark"
-    on.mount={keys.listen_for_escape()}
+    on.mount={keys.pause_on_escape()}
     on.keydown={keys.press(event)}
     on.keyup={keys.release(event)}
-    on.mousedown={toolbar.keep_focus(event)}
   >
     <main>
       <header><h1><span>"Ahead of the "</span><b>"Newsreader"</b></h1><Toolbar/></header>

@@ -1,5 +1,7 @@
 // The cards that cover the prompter before a run, in a pause, and as it ends.
+import browser
 import widgets/shortcuts { KeyCaps }
+import ./help
 import ./show { Press }
 
 pub view TitleCard(is_link_damaged: Bool) {
@@ -55,13 +57,20 @@ view Demonstration() {
   </svg>
 }
 
+// Its button has the focus whenever the help isn't over it, so that Enter or Space resumes the run.
 pub view PauseCard() {
-  <div class="cover">
+  <div class="cover" on.mount={keep_focus_through_double_clicks()}>
     <h2>"We’ll be right back"</h2>
-    <button id="back-on-air" class="primary" autofocus on.click={show.resume(Press.of(event))}>
+    <button class="primary" autofocus={not help.is_open} on.click={show.resume(Press.of(event))}>
       "Back on air"
     </button>
   </div>
+}
+
+// The second half of a double click on the help's "Got it" falls on whatever was behind that, and
+// would take the focus.
+fn keep_focus_through_double_clicks() {
+  window.on_mousedown(press => if press.detail > 1 and not help.is_open { press.prevent_default() })
 }
 
 pub view TestCard() {

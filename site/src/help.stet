@@ -3,9 +3,19 @@ import widgets/dialog { Dialog }
 import widgets/shortcuts { KeyCaps }
 import ./more_below { MoreBelow }
 import ./rules/ratings { top_multiplier }
+import ./show
 
-pub view Help(on.close) {
-  <Dialog aria-labelledby="help-title" on.close={on.close()}>
+pub var is_open = false
+
+pub fn open() {
+  show.pause()
+  @is_open = true
+}
+
+fn close() { @is_open = false }
+
+pub view Help() {
+  <Dialog aria-labelledby="help-title" on.close={close()}>
     <div class="help">
       <h2 id="help-title" tabindex="-1" autofocus>"How to play"</h2>
       <p>
@@ -42,7 +52,7 @@ pub view Help(on.close) {
       <p>
         "Your lead is your viewers, less those that your rival had won on the lines that you’ve reached. The larger final audience wins. Then try again, or copy your link to challenge them back."
       </p>
-      <button class="primary" on.click={on.close()}>"Got it"</button>
+      <button class="primary" on.click={close()}>"Got it"</button>
     </div>
     <MoreBelow/>
   </Dialog>

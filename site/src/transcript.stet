@@ -35,25 +35,23 @@ pub view Transcript(spoken: Bulletin) {
   </article>
 }
 
-// The browser's keys would scroll the stories only while those had the focus.
-pub fn scroll(event: KeyEvent) {
-  stories = document.get_element_by_id("stories") else return
+pub type Distance = lines(Int) | pages(Int) | to_end | to_top
+
+// Returns whether the stories had any room to move. The steps are those of Chromium's own keys: a
+// line is 40 pixels, and a page keeps an eighth in view, so that the reader keeps their place.
+pub fn scroll(distance: Distance) -> Bool {
+  stories = document.get_element_by_id("stories") else return false
   (line, page) = (40, stories.client_height * 7 / 8)
-  distance = match event.key {
-    "ArrowDown" => line
-    "ArrowUp" => -line
-    "PageDown" => page
-    "PageUp" => -page
-    "End" => stories.scroll_height
-    "Home" => -stories.scroll_height
-    else => return
+  pixels = match distance {
+    :lines(count) => count * line
+    :pages(count) => count * page
+    :to_end => stories.scroll_height
+    :to_top => -stories.scroll_height
   }
 
   before = stories.scroll_top
-  stories.scroll_by(0, distance)
-
-  // A key that they have no room for is left to scroll the page.
-  if stories.scroll_top != before { event.prevent_default() }
+  stories.scroll_by(0, pixels)
+  stories.scroll_top != before
 }
 
 view Stories(spoken: Bulletin) {

@@ -1,6 +1,7 @@
 import test_tabs { css, open_tab, wait }
 import ./helpers { offset, start }
 import ./rules/helpers as rule_helpers { bulletin_of }
+import ./rules/lexicon
 
 test "each example is a whole sentence, in the game's own words and grammar" with test_tabs {
   tab = open_tab("/")
@@ -8,7 +9,9 @@ test "each example is a whole sentence, in the game's own words and grammar" wit
   examples = tab.texts(css(".help dd"))
   expect examples.size == 3
   for example in examples {
-    expect bulletin_of(example).stumbles() == 0 and bulletin_of(example).finished_stories() == 1
+    spoken = bulletin_of(example)
+    expect spoken.stumbles() == 0 and spoken.finished_stories() == 1
+    expect spoken.said.all(said => lexicon.words_in(lexicon.latest_edition).has(said.word))
   }
 }
 

@@ -1,4 +1,4 @@
-// Every word that the prompter can show.
+// Every word that the prompter or a link can show.
 //
 // The words are chosen so that an ear for English mostly agrees with the grammar, though each has
 // just one part of speech. Nouns are singular, verbs take an object, and no noun or adjective
@@ -22,78 +22,89 @@ fn is_printed(byte: u8) -> Bool { byte is '!'..='~' }
 // `picture` is an emoji for the screen behind the newsreader. Only nouns and names have one.
 pub data Word { text: Spelling, part: Part, picture: Text = "" }
 
-const openers = "MEANWHILE, BREAKING: FINALLY, ELSEWHERE, SADLY, NEWSFLASH: ODDLY, UPDATE:"
+// An edition has the words of the one before it, less those that it drops, and then those that it
+// adds. An entry is a spelling, with any picture after an "=".
+table added_by(edition: Edition, part: Part) -> Str {
+  :first  | :opener      => """
+    MEANWHILE, BREAKING: FINALLY, ELSEWHERE, SADLY, NEWSFLASH: ODDLY, UPDATE:
+    """
+  :first  | :determiner  => "A THE MY OUR YOUR EVERY NO ANOTHER"
+  :first  | :adjective   => """
+    FURIOUS TINY DAMP HAUNTED SMUG DODGY FORMER GASSY LUMPY SOGGY BALD SHY SAD POSH WET
+    TIPSY NERVOUS LUKEWARM PECKISH STICKY HANDSOME BAFFLED DISGRACED FERAL KNITTED
+    SUSPICIOUS FLAMMABLE POMPOUS SPARE WOBBLY PICKLED LONELY SMARMY NUCLEAR CURSED BOGUS
+    GLAMOROUS RETIRED
+    """
+  :first  | :noun        => """
+    DUCK=🦆 BADGER=🦡 VICAR=⛪ MAYOR=🎩 DENTIST=🦷 SANDWICH=🥪 LOBSTER=🦞 POTATO=🥔 ROBOT=🤖 LLAMA=🦙
+    GHOST=👻 TOASTER=🍞 CLOWN=🤡 GOAT=🐐 HAMSTER=🐹 WIZARD=🧙 GRANNY=👵 TODDLER=👶 BANANA=🍌 PIG=🐷
+    COW=🐄 BEE=🐝 PIE=🥧 HEN=🐔 CRAB=🦀 SWAN=🦢 SOFA=🛋️ TRACTOR=🚜 PENGUIN=🐧 MINISTER=💼 CACTUS=🌵
+    VOLCANO=🌋 SNAIL=🐌 SAUSAGE=🌭 BANJO=🪕 SQUID=🦑 VAMPIRE=🧛 CABBAGE=🥬 SOCK=🧦 HEDGEHOG=🦔
+    SCIENTIST=🔬 BAGUETTE=🥖 SNOWMAN=⛄ POODLE=🐩 KING=🤴 BATHTUB=🛁 DINOSAUR=🦕 WEATHERMAN=🌦️
+    """
+  :first  | :proper_name => """
+    BELGIUM=🧇 NASA=🚀 SATURN=🪐 WALES=🐉 GARY=👨 BRENDA=👩 SANTA=🎅 PARLIAMENT=🏛️ CANADA=🍁
+    FRANCE=🥐 BIGFOOT=👣 ELVIS=🕺 NORWAY=🏔️ HOLLYWOOD=🎬 MOZART=🎹 ZEUS=⚡ TEXAS=🤠 DRACULA=🦇
+    """
+  :first  | :verb        => """
+    SUES WEDS BANS ROBS OUSTS BUYS ELECTS KIDNAPS BEFRIENDS OUTWITS DEFIES BLAMES DEVOURS
+    UNVEILS ADOPTS IGNORES REPLACES INVENTS TICKLES INVADES SERENADES HYPNOTISES INFLATES
+    ABOLISHES STARTLES FORGIVES MISPLACES BECOMES LICKS HAUNTS EVICTS DEFEATS INHERITS
+    BETRAYS ADORES SWALLOWS PRIVATISES DENIES RESEMBLES HECKLES
+    """
+  :first  | :preposition => """
+    IN ON OF WITH NEAR FROM UNDER BEHIND INSIDE FOR DESPITE WITHOUT ATOP ABOARD
+    """
+  :first  | :conjunction => "BUT SO WHILE BECAUSE UNLESS ALTHOUGH WHENEVER IF"
+  :first  | :ending      => """
+    AGAIN. TODAY. TONIGHT. ALLEGEDLY. ANYWAY. TWICE. SOMEHOW. TOO. NOW. OVERNIGHT. INDOORS.
+    ABROAD. POLITELY. FOREVER. ONLINE. BADLY. PROBABLY. UPSTAIRS. SLOWLY. INSTEAD. DAILY.
+    BACKWARDS. ALREADY! MAYBE?
+    """
 
-const determiners = "A THE MY OUR YOUR EVERY NO ANOTHER"
-
-const adjectives = """
-  FURIOUS TINY DAMP HAUNTED SMUG DODGY FORMER GASSY LUMPY SOGGY BALD SHY SAD POSH WET TIPSY NERVOUS
-  LUKEWARM PECKISH STICKY HANDSOME BAFFLED DISGRACED FERAL KNITTED SUSPICIOUS FLAMMABLE POMPOUS
-  SPARE WOBBLY PICKLED LONELY SMARMY NUCLEAR CURSED BOGUS GLAMOROUS RETIRED
-  """
-
-const nouns = """
-  DUCK=🦆 BADGER=🦡 VICAR=⛪ MAYOR=🎩 DENTIST=🦷 SANDWICH=🥪 LOBSTER=🦞 POTATO=🥔 ROBOT=🤖 LLAMA=🦙
-  GHOST=👻 TOASTER=🍞 CLOWN=🤡 GOAT=🐐 HAMSTER=🐹 WIZARD=🧙 GRANNY=👵 TODDLER=👶 BANANA=🍌 PIG=🐷
-  COW=🐄 BEE=🐝 PIE=🥧 HEN=🐔 CRAB=🦀 SWAN=🦢 SOFA=🛋️ TRACTOR=🚜 PENGUIN=🐧 MINISTER=💼 CACTUS=🌵
-  VOLCANO=🌋 SNAIL=🐌 SAUSAGE=🌭 BANJO=🪕 SQUID=🦑 VAMPIRE=🧛 CABBAGE=🥬 SOCK=🧦 HEDGEHOG=🦔
-  SCIENTIST=🔬 BAGUETTE=🥖 SNOWMAN=⛄ POODLE=🐩 KING=🤴 BATHTUB=🛁 DINOSAUR=🦕 WEATHERMAN=🌦️
-  """
-
-const proper_names = """
-  BELGIUM=🧇 NASA=🚀 SATURN=🪐 WALES=🐉 GARY=👨 BRENDA=👩 SANTA=🎅 PARLIAMENT=🏛️ CANADA=🍁 FRANCE=🥐
-  BIGFOOT=👣 ELVIS=🕺 NORWAY=🏔️ HOLLYWOOD=🎬 MOZART=🎹 ZEUS=⚡ TEXAS=🤠 DRACULA=🦇
-  """
-
-const verbs = """
-  SUES WEDS BANS ROBS OUSTS BUYS ELECTS KIDNAPS BEFRIENDS OUTWITS DEFIES BLAMES DEVOURS UNVEILS
-  ADOPTS IGNORES REPLACES INVENTS TICKLES INVADES SERENADES HYPNOTISES INFLATES ABOLISHES STARTLES
-  FORGIVES MISPLACES BECOMES LICKS HAUNTS EVICTS DEFEATS INHERITS BETRAYS ADORES SWALLOWS
-  PRIVATISES DENIES RESEMBLES HECKLES
-  """
-
-const prepositions = "IN ON OF WITH NEAR FROM UNDER BEHIND INSIDE FOR DESPITE WITHOUT ATOP ABOARD"
-
-const conjunctions = "BUT SO WHILE BECAUSE UNLESS ALTHOUGH WHENEVER IF"
-
-const endings = """
-  AGAIN. TODAY. TONIGHT. ALLEGEDLY. ANYWAY. TWICE. SOMEHOW. TOO. NOW. OVERNIGHT. INDOORS. ABROAD.
-  POLITELY. FOREVER. ONLINE. BADLY. PROBABLY. UPSTAIRS. SLOWLY. INSTEAD. DAILY. BACKWARDS.
-  ALREADY! MAYBE?
-  """
-
-table first_entries(part: Part) -> Str {
-  :opener      => openers
-  :determiner  => determiners
-  :adjective   => adjectives
-  :noun        => nouns
-  :proper_name => proper_names
-  :verb        => verbs
-  :preposition => prepositions
-  :conjunction => conjunctions
-  :ending      => endings
+  :second | :adjective   => "SQUEAKY MOULDY"
+  :second | :noun        => "FLAMINGO=🦩 SLOTH=🦥 KANGAROO=🦘 MERMAID=🧜 ZOMBIE=🧟 DOUGHNUT=🍩"
+  :second | :proper_name => "CLEOPATRA=👑 GODZILLA=🦖"
+  :second | :verb        => "JUGGLES CONFUSES MARINATES OUTRUNS"
+  :second | :ending      => "LOUDLY. SIDEWAYS."
+  :second | _            => ""
 }
 
-table added_in_second(part: Part) -> Str {
-  :adjective   => "SQUEAKY MOULDY"
-  :noun        => "FLAMINGO=🦩 SLOTH=🦥 KANGAROO=🦘 MERMAID=🧜 ZOMBIE=🧟 DOUGHNUT=🍩"
-  :proper_name => "CLEOPATRA=👑 GODZILLA=🦖"
-  :verb        => "JUGGLES CONFUSES MARINATES OUTRUNS"
-  :ending      => "LOUDLY. SIDEWAYS."
-  else         => ""
+table dropped_by(edition: Edition) -> Str {
+  :first  => ""
+  // A headline such as KIDNAPS TODDLER is no joke to send to a friend.
+  :second => "TODDLER"
 }
 
-const first_words = read_entries(first_entries)
-const second_additions = read_entries(added_in_second)
-const second_words = first_words.filter(word => word.text != "TODDLER") + second_additions
-
-pub table words_in(edition: Edition) -> [Word] {
-  :first  => first_words
-  :second => second_words
+// These read as nouns too, and were taken out before there were editions. Older links have them.
+table withdrawn(part: Part) -> Str {
+  :adjective => "GIANT ROGUE ROYAL SENIOR RUNAWAY BELOVED"
+  else       => ""
 }
 
-// These are the words of all the editions.
-pub const words: List<Word> = first_words + second_additions
+// These are all the words that a link may have, whether or not they're still dealt.
+pub const words: List<Word> = Edition.all.flat_map(additions) + read_entries(withdrawn)
+
+pub fn look_up(text: Str) -> Word? { words.first_where(word => word.text == text) }
+
+// The words that an edition deals.
+pub fn words_in(edition: Edition) -> [Word] { words_by_edition[Int(edition)] }
+
+const words_by_edition = list_editions()
+
+fn list_editions() -> List<List<Word>> {
+  var editions = List<List<Word>>(), dealt = List<Word>()
+  for edition in Edition.all {
+    dropped = dropped_by(edition).words().list()
+    dealt.retain(word => not dropped.has(word.text))
+    dealt.append(additions(edition))
+    editions.push(dealt)
+  }
+
+  editions
+}
+
+fn additions(edition: Edition) -> List<Word> { read_entries(part => added_by(edition, part)) }
 
 fn read_entries(entries: fn(Part) -> Str) -> List<Word> {
   var found = List<Word>()
@@ -106,15 +117,3 @@ fn read_entries(entries: fn(Part) -> Str) -> List<Word> {
 
   found
 }
-
-// These read as nouns too, so no edition has them. Links that people have sent still have them.
-pub const withdrawn: List<Word> = [
-  Word { text: "GIANT", part: :adjective },
-  Word { text: "ROGUE", part: :adjective },
-  Word { text: "ROYAL", part: :adjective },
-  Word { text: "SENIOR", part: :adjective },
-  Word { text: "RUNAWAY", part: :adjective },
-  Word { text: "BELOVED", part: :adjective },
-]
-
-pub fn look_up(text: Str) -> Word? { words.first_where(word => word.text == text) }

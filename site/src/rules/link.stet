@@ -17,8 +17,7 @@ pub type Link = words(Bulletin) | challenge(Recording)
 const digits = ascii_set_where(byte => byte is '0'..='9')
 const letters = ascii_set_where(byte => byte is 'a'..='z')
 
-const known_words = lexicon.words + lexicon.withdrawn
-const words_by_slug = Map.of(known_words, word => (slug(word), word))
+const words_by_slug = Map.of(lexicon.words, word => (slug(word), word))
 
 fn slug(word: Word) -> Text {
   word.text.bytes.filter(byte => byte is 'A'..='Z').utf8_lossy().lower_ascii()

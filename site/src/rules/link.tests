@@ -13,11 +13,13 @@ expect decode(each("0-", "3-you", "2-pig", "4-pig", "3pig", "9999999999999999999
 expect decode("25-sadly-pig-nasa-again") is none
 
 // No two words differ only by their punctuation.
-expect words_by_slug.size == known_words.size
+expect words_by_slug.size == lexicon.words.size
 
 fn bulletin_from(picks: [u16]) -> Bulletin {
   var spoken = bulletin_of("THE")
-  for pick in picks { _ = spoken.say(known_words[Int(pick) % known_words.size]) }
+  for pick in picks {
+    _ = spoken.say(lexicon.words[Int(pick) % lexicon.words.size])
+  }
 
   spoken
 }

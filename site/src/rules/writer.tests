@@ -24,8 +24,10 @@ test "a line has three to five words, with a right one and a wrong one for each 
   }
 }
 
-test "every word on a line is the lexicon's, with its own part of speech" (seed: Seed) {
-  for word in words_of(write(seed, 10)) { expect lexicon.look_up(word.text) == word }
+test "every word on a line is its edition's, with its own part of speech" (seed: Seed) {
+  for word in words_of(write(seed, 10)) {
+    expect lexicon.words_in(seed.edition).has(word) and lexicon.look_up(word.text) == word
+  }
 }
 
 test "no noun comes twice in the first forty lines" (seed: Seed) {

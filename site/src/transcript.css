@@ -50,23 +50,6 @@ button { height: 2.7em; padding-inline: 0.3em; font-size: max(0.75rem, 2.6cqw); 
 .next-run button { flex: auto }
 .primary { font-weight: 800 }
 
-/* It lies over the foot of the stories, so that no button moves or is covered. */
-.confirmation { position: absolute; inset: auto 0 calc(100% + 1.5cqw); pointer-events: none }
-
-.confirmation p {
-  display: flex;
-  align-items: center;
-  justify-content: center;
-  gap: 0.4em;
-  margin: 0;
-  padding: 0.5em;
-  background: var(--good);
-  font-size: max(0.9rem, 2.8cqw);
-  font-weight: 700;
-  animation: appear 0.2s ease-out;
-}
-
-@keyframes appear { from { opacity: 0 } }
 @keyframes feed { from { translate: 0 1rem; opacity: 0 } }
 
 @container (max-width: 20rem) {

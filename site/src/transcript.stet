@@ -2,9 +2,8 @@
 import browser
 import icons { Icon }
 import ./address
-import ./by_hand { CopyByHand }
 import ./captions { Words }
-import ./copier { Copier }
+import ./copying { Confirmation, Refusal, copy_desk }
 import ./more_below { MoreBelow }
 import ./playback
 import ./playing
@@ -78,55 +77,40 @@ view RivalsBulletin(rival: Recording) {
 }
 
 view Buttons(spoken: Bulletin) {
-  var uncopied: Text? = none
-  var confirmation: Text? = none
-  var copies = 0
-
-  action confirm(notice: Text) {
-    restart if running
-
-    @confirmation = notice
-    @copies += 1
-    await sleep(2s)
-    @confirmation = none
-  }
-
-  action copy_text(text: Text, notice: Text) {
-    queue if running
-
-    if await Copier.write(text) is :copied { confirm(notice) } else { @uncopied = text }
-  }
+  live desk = copy_desk()
 
   is_silent = spoken.said.is_empty()
 
   <footer>
+    <PlayOrStop spoken={spoken} disabled={is_silent}/>
     <button
       disabled={is_silent}
-      on.click={if playback.start.running { playback.stop() } else { playback.start(spoken) }}
+      on.click={@desk.copy_text(spoken.transcript(), "Transcript copied")}
     >
-      if playback.start.running {
-        <Icon name={icons.square}/>"Stop"
-      } else {
-        <Icon name={icons.play}/>"Play it back"
-      }
-    </button>
-    <button disabled={is_silent} on.click={copy_text(spoken.transcript(), "Transcript copied")}>
       <Icon name={icons.clipboard}/>"Copy text"
     </button>
-    <button disabled={is_silent} on.click={copy_text(address.to_share(show.link_to_bulletin()), "Link copied")}>
+    <button disabled={is_silent} on.click={@desk.copy_text(link_to_share(), "Link copied")}>
       <Icon name={icons.link}/>"Copy link"
     </button>
     <NextRun/>
-    // The key has a second copy announced too, though its notice reads the same.
-    <div class="confirmation" role="status">
-      if @confirmation is some(notice) {
-        <p key={@copies}><Icon name={icons.check}/>{notice}</p>
-      }
-    </div>
+    <Confirmation desk={@desk}/>
   </footer>
-  if @uncopied is some(text) {
-    <CopyByHand key={text} text={text} on.close={@uncopied = none}/>
-  }
+  <Refusal desk={@desk}/>
+}
+
+fn link_to_share() -> Text { address.to_share(show.link_to_bulletin()) }
+
+view PlayOrStop(spoken: Bulletin, ...button) {
+  <button
+    on.click={if playback.start.running { playback.stop() } else { playback.start(spoken) }}
+    ...
+  >
+    if playback.start.running {
+      <Icon name={icons.square}/>"Stop"
+    } else {
+      <Icon name={icons.play}/>"Play it back"
+    }
+  </button>
 }
 
 // A challenge is the main button, where there's one to take.

@@ -1,10 +1,11 @@
 // The teleprompter's screen, where the game is played.
 import ./playing
 import ./rules/cursor { Cursor, pixel }
-import ./rules/game { Landing, line_y, slab_height }
+import ./rules/game { line_y, slab_height }
 import ./rules/grammar { can_continue }
 import ./rules/line { Platform, line_width }
 import ./rules/recording { Recording }
+import ./rules/scoring { Landing }
 import ./rules/scroll { screen_height }
 import ./show
 

@@ -1,10 +1,11 @@
 import ./bulletin { Bulletin }
 import ./cursor { Input, pixel }
-import ./game { Game, Landing }
+import ./game { Game }
 import ./grammar { can_continue }
 import ./lexicon { Word }
 import ./link
 import ./recording
+import ./scoring { Landing }
 import ./writer { Seed }
 
 pub fn word_for(text: Str) -> Word { lexicon.look_up(text) else panic("that isn't a word") }

@@ -1,8 +1,9 @@
 // A finished run, as a link carries it and as a challenger meets it.
 import ./bulletin { Bulletin }
-import ./game { Game, Landing, are_scored, streak_at }
+import ./game { Game }
 import ./lexicon { Word }
 import ./ratings { Ratings }
+import ./scoring { Landing, are_scored, streak_at }
 import ./script { Script, line_of }
 import ./writer { Seed }
 
@@ -85,7 +86,7 @@ pub fn replay(seed: Seed, picks: [Pick]) -> Recording? {
     }
 
     platform = try lines.next_line().platforms.first_where(each => each.word == pick.word)
-    _ = game.read_out(pick.line_index, platform, edit landings, edit spoken, edit audience)
+    _ = scoring.say_and_score(pick.line_index, platform, edit landings, edit spoken, edit audience)
   }
 
   Recording { seed, landings, bulletin: spoken, viewers: audience.viewers }
@@ -97,5 +98,5 @@ pub proof fn picks_settle_the_run(played: Recording, replayed: Recording) {
   claim played.bulletin.said == replayed.bulletin.said and played.viewers == replayed.viewers
 
   bulletin.words_settle_stumbles(played.bulletin, replayed.bulletin, played.landings.size)
-  game.words_settle_scores(played.landings, replayed.landings, played.landings.size)
+  scoring.words_settle_scores(played.landings, replayed.landings, played.landings.size)
 }

@@ -96,10 +96,12 @@ pub fn Bulletin.stories(self) -> List<Story> {
 
 // The words and nothing else, with a line for each story.
 pub fn Bulletin.transcript(self) -> Text {
-  claim without_spaces(result.bytes) == @said.flat_map(said => without_spaces(said.word.text.bytes))
-
   // It splits back into those words, with one space or line break between each and the next.
-  claim @said.is_empty() or on_one_line(result.bytes).parts(' ') == spellings(@said)
+  claim if @said.is_empty() {
+    result == ""
+  } else {
+    on_one_line(result.bytes).parts(' ') == spellings(@said)
+  }
 
   var text = ""
   for i, said in @said {
@@ -128,5 +130,3 @@ spec fn spellings(said: [Said]) -> [[u8]] { said.map(each => each.word.text.byte
 spec fn on_one_line(bytes: [u8]) -> [u8] {
   bytes.map(byte => if byte == '\n' { ' ' } else { byte })
 }
-
-spec fn without_spaces(bytes: [u8]) -> [u8] { bytes.filter(byte => byte != ' ' and byte != '\n') }

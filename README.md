@@ -1,122 +1,173 @@
 # Ahead of the Newsreader
 
-The teleprompter has run away, and you're its cursor. Jump down the rising words to stay on screen. The newsreader reads out every word that you land on, so make them a sentence. A word that breaks the grammar makes her stumble, and the scroll speed up. When you're carried off the top, you get the transcript:
+This is a game in which you make a newsreader read an absurd bulletin, and then send it to a friend. Her teleprompter has run away, and you're its cursor. You stay on screen by jumping down the rising words, and she reads out each one that you land on. A word that breaks the grammar makes her stumble, and the scroll speed up. When you're carried off the top, you get the transcript, and a link that challenges a friend to win more viewers.
 
-    CACTUS BANS WIZARD BUT SNAIL SUES SOCK OVERNIGHT.
-    PIE IGNORES VOLCANO DAILY.
+## How to run it and play
 
-Copy it as text, have her read it back, or copy a link at which she'll read it to a friend, who can then try to beat it on the same script. If the browser refuses to copy, you're given the text or the link, ready selected.
+It's a web page of HTML and SVG, written in Stet. Stet's pages are experimental, and this one has been tried only in Chromium. This command serves it, and needs Node 22.15 or later:
 
-It's a web page of HTML and SVG, written in Stet. Stet's pages are experimental, and this one has been tried only in Chromium.
+    stet run --watch
 
-    stet run --watch    # serves it, and needs Node 22.15 or later
-    stet prove
-    stet test --scripts # many of the tests need Chromium, and the scripts in test/ need Python too
-    stet release        # writes the site to site/dist
+Open http://127.0.0.1:8080 and press "Go live". Click or tap a word on each line to make a headline: who, does what, to whom, and a word such as AGAIN. that ends it. Press ? for the help.
 
-## Playing
+For an example that's the same each time, take a friend's challenge:
+
+1. Open http://127.0.0.1:8080/?bulletin=28-330359800v2-your-cow1juggles, which shows their bulletin, YOUR COW JUGGLES.
+2. Press "Beat 1,900 viewers".
+3. Click YOUR, TIPSY, SQUID, JUGGLES, BADGER and ONLINE., which are on the first six lines.
+4. Wait until you're carried off the top.
+
+You then get this result and transcript, with the friend's bulletin below yours:
+
+    6 words · 1 story · 0 stumbles
+    You won by 1,300 viewers
+
+    YOUR TIPSY SQUID JUGGLES BADGER ONLINE.
+
+You can have her play it back, copy its text, or copy a link that challenges them back.
+
+## What's proved, and what's only tested
+
+It's proved that the transcript is exactly the words landed on, in order, that every line offers a word that can continue the sentence, and that the cursor lands on a word just when it overlaps it. So are the scoring, that a script is the same however it's played, and that a link with its length is refused if it's cut short.
+
+The proofs stop where the page begins, and none rules out a panic. All that's drawn is only tested, including that a platform looks as wide as it is. So are the controls, the sound, the record, and that a whole link opens. Nobody has listened to the sound.
+
+## The full rules
+
+Only the rules in a paragraph that begins "Proved" are proved. The others rest on tests.
+
+### Words and lines
+
+A run is dealt a *script* of lines, from a *seed*, which is a number and an edition of the words. A seed's script never changes from one version to the next.
+
+The grammar is written out in [grammar.stet](site/src/rules/grammar.stet). It's narrower than English, so a noun can't follow a noun, and each word has one part of speech. The words that fit are green until you've finished your first story. A line needn't have a word that lets the sentence finish.
+
+Going live deals all of the second edition, which adds sixteen words, such as FLAMINGO and SIDEWAYS., and drops only TODDLER. Each of the sixteen comes as often as older words of its kind and length, give or take a tenth, though long names and adjectives come less often than short ones. Only adjectives that were vetted by hand are dealt, and not GIANT, ROGUE, ROYAL, SENIOR, RUNAWAY or BELOVED, which read as nouns too. A word has one to ten ASCII characters and no spaces, which is checked as the page is built.
+
+**Proved:** Each line has a word for every stage of a sentence, so after any play, the next has one that fits, and one that doesn't. It has no word twice, is written before it comes on screen, and never changes. Its words and their places depend only on the seed and the line's number. A script has only its edition's words, so one of the latest edition never has TODDLER.
+
+### Controls
 
 | To | Do this |
 |-|-|
 | Jump to a word | Click or tap it. You can mark several lines ahead |
 | Run and glide | Hold ← or → (or A or D), and let go to drop |
 | Jump straight down | ↓, S or Space |
-| Pause | P or Escape. Leaving the window pauses too |
+| Pause or resume | P or Escape. Leaving the window pauses too |
 | Turn the sound on or off | M |
 | Read the help | ? |
 | Scroll a transcript | ↓, ↑, Page Down, Page Up, End or Home, wherever the focus is |
 
 A, S and D go by their position on the keyboard, and P and M by their letter.
 
-- When a key starts or resumes a run, a click or a tap counts at once. When a click or a tap does, the screen takes none for 0.3 s, so that the second half of a double click isn't a jump.
-- The help pauses a run. However it's closed, the run stays paused, and "Back on air" has the focus, so Enter or Space resumes it.
-- The grammar is that of headlines: who, does what, to whom, and a word such as AGAIN. that ends the sentence. It's written out at the top of [grammar.stet](site/src/rules/grammar.stet). It's narrower than English, so a noun can't follow a noun, and each word has one part of speech.
-- GIANT, ROGUE, ROYAL, SENIOR, RUNAWAY and BELOVED read as nouns too, so the prompter never offers them. A link may still have them, and there they're adjectives.
-- Going live deals the second edition of the words, which has sixteen more than the first, such as FLAMINGO and SIDEWAYS., and no TODDLER.
-- The words that fit are green until you've finished your first story.
-- A stumble goes into the transcript, and the sentence carries on from before it. Her "er" isn't a word that was landed on, so it's left out.
-- Each line gives one word at most. Fall through a gap, and it gives none.
-- A word that fits wins from 100 viewers, for ten letters, to 1,000, for one. That's multiplied by your streak, which each finished story raises, up to ×5. A stumble or a missed line ends the streak.
-- The scroll's speed never drops, but it waits for a breath after each story. Only the top edge ends a run, since a cursor that gets low pulls the script up after it.
-- When a run ends, its bulletin goes into the address, so a reload opens it as a link would. Going live again discards it, and a run that's under way isn't kept.
-- A link, whether it's copied or in the address, gives its whole bulletin or none. It begins with how long it is, so one that's cut short shows the title card and a notice that it's damaged. The notice is just above "Go live" until a run starts, and in a small window it takes the room of the card's picture and its list of keys.
-- A link passes 2,000 characters at about 270 words, and copying it gives no warning. If a chat app cuts it there, it's damaged.
-- Older links, such as `?bulletin=19-pig-weds-nasa-again` and `?bulletin=pig-weds-nasa-again`, have only words. They open and copy on with no challenge, and "–" for each gauge. A cut in one that has no number can go unnoticed.
-- A copy is confirmed for two seconds just above the transcript's buttons, and covers none of them. Starting a run takes the notice away.
-- If the browser won't save the record or the sound, a notice says so across the top of the studio, until it's dismissed. A window that's too short for the page scrolls to it.
+During a run, one press of Escape always pauses, even with Shift, Ctrl or Alt held, and closes any tooltip too. In a pause, it first closes a tooltip that's showing. In the help, it only closes the help. The help pauses a run, and however it's closed, the run stays paused with the focus on "Back on air", so Enter or Space resumes it.
+
+When a key starts or resumes a run, a click or a tap counts at once. When a click or a tap does, the screen takes none for 0.3 s, so that a double click isn't a jump. No key that moves the cursor presses a button as a run ends, so a late jump never throws a transcript away.
+
+### Landing
+
+A word's platform is exactly as wide as it looks, and so is the cursor. The cursor *overlaps* a word if any part of its width is over the platform, and edges that only meet don't count. Either end of a line is within reach, after a landing or a miss. No line is cropped, and each letter, each mark and the cursor has a contrast of at least 3 to 1.
+
+**Proved:** A platform has the same width for each character. A line's words lie within the screen's width, and too far apart for the cursor to overlap two. The cursor moves across only as it's steered. At a line, it lands on a word if, and only if, it overlaps it, and otherwise falls through. It stands on top of that word until it jumps or no longer overlaps it.
+
+### The scroll and the score
+
+The scroll speeds up with time. It waits for a breath as a run opens, and a story's breath lasts 0.7 s. A cursor that gets low pulls the script up, and nothing else makes it outrun its speed. The pace is the same from ten frames a second up, and a stall plays a tenth of a second at most. The browser keeps your largest audience as your record.
+
+**Proved:** She stumbles on just the words that don't fit. Each stumble speeds the scroll up, and its speed never drops. A breath follows each finished story, and no other word. The script rises except during a breath, when it moves only if it's pulled. Only the top edge ends a run, and the cursor never drops below the screen.
+
+**Proved:** A word that fits wins from 100 viewers, for ten letters, to 1,000, for one. That's multiplied by your streak, which each finished story raises, up to ×5. A stumble or a missed line ends the streak.
+
+### The transcript
+
+The page shows, speaks, copies and links exactly the words landed on, with a line for each story. A stumble goes in without her "er", and the sentence carries on from before it. If the browser refuses to copy, you're given the text or the link, ready selected. Her voice is the browser's own, and where there's none, her words are still shown. The browser keeps whether the sound is on.
+
+**Proved:** A run starts with no words, each landing adds that platform's word, and nothing else adds, removes or moves one. Each came from a line that the cursor has reached, and no line gives two. The text to copy is just those words, with one space or line break between each and the next. A copy asks the real clipboard, and passes on its answer.
+
+### Links
+
+A link shows exactly the words that were landed on and the audience that they won, or no bulletin at all. It has its length, its seed (with `v2` for the second edition), its words and the lines that were missed, as in `?bulletin=28-330359800v2-your-cow1juggles`, and the audience is worked out from those. It has no figure for the streak or the speed. Nothing shows that it was played, so someone could make one up.
+
+When a run ends with a word, its link goes into the address, so a reload opens it. Going live again discards it, and a run that's under way isn't kept. During a challenge, the address has the rival's link.
+
+A link is *damaged* if it's cut short, if its words aren't on their lines, or if it goes past line 20,000, which no run can reach. It then shows the title card and a notice. No edited link hangs the page, though one with thousands of words can take a few seconds.
+
+A link ends in a letter or a digit, and one of 150 words fits in 2,000 characters with the site's address. It passes that at about 270 words, where a chat app may cut it, and copying it gives no warning.
+
+Older links still open, even with TODDLER or the six withdrawn words, which are adjectives there.
+
+- One whose seed has no `v2`, such as `?bulletin=25-330359800-cactus-bans1but`, keeps its words and its audience. Its challenge, "Try again" and the reply all have its script of the first edition, which may offer TODDLER.
+- One with only words, such as `?bulletin=19-pig-weds-nasa-again` or `?bulletin=pig-weds-nasa-again`, opens and copies on with no challenge, and "–" for each gauge. A cut in one that has no length can go unnoticed.
+
+**Proved:** A link that begins with its length is refused, however much of its bulletin is cut off the end. A challenge has only words that are on their lines, one from a line at most. A seed reads back from its text. If a run's seed, words and lines are read back correctly, and are within the first 20,000 lines, the challenge has that run's stumbles and audience.
+
+### Challenges
+
+A run's link has a button such as "Beat 4,800 viewers", which starts a run on exactly the same script. The rival changes nothing in your run, whose rules are given only the seed.
+
+The rival's word on each line has a blue diamond above it, or a cross for a stumble, and a label by their last word says that they got no further. None of these touches a word or its platform, and no mark is wider than its word. Once you've passed a line, their word stays there in blue, with no platform.
+
+The audience to beat and your lead are shown until the result is. Your lead is your viewers, less those that the rival had won on the lines that you've reached, whether you landed there or missed.
+
+The result has the rival's bulletin below yours, but the tally, the playback and the copies are of your run alone. A challenge can set your record, and a rival's audience never does. "Try again" plays the same script against the same rival. "Go live again" and "Make your own" deal a fresh script, with no rival.
+
+**Proved:** The result is the difference between the final audiences. Until you reach the line of the rival's first word, your lead is your whole audience. From the line of their last, it's your audience less theirs. In between, it's within those two figures.
+
+### Notices and small windows
+
+The page fits windows from 320 by 256 up, of which the shortest scroll. No notice covers a button, or the words of a run.
+
+- The notice of a damaged link is just above "Go live" until a run starts. In a small window, it takes the room of the card's picture and its list of keys.
+- A copy is confirmed just above the transcript's buttons, for two seconds or until a run starts.
+- If the browser won't save the record or the sound, a notice says so across the top of the studio until it's dismissed. A window that's too short for the page scrolls to it.
 - A transcript or the help that doesn't fit says "More below", until it's scrolled to its end.
-- The browser keeps your largest audience, and whether the sound is on. Her voice is the browser's own, and where there's none, her words are still shown.
 
-## Challenges
+### How far the tests go
 
-A finished run's link is a challenge. It shows that run's bulletin and audience, and a button such as "Beat 4,800 viewers", which starts a run on the same script. It has no figure for the streak or the speed.
-
-- A link names its script, its words and the lines that were missed, as in `?bulletin=28-330359800v2-your-cow1juggles`, and the audience is worked out from those. One whose words aren't on their lines is damaged. So is one that goes past line 20,000, which no run can reach, so that an edited link can't hang the page. Nothing shows that a link was played, so someone could make up a run that they never played.
-- A script of the second edition has `v2` after its number. A challenge with no such mark, such as `?bulletin=25-330359800-cactus-bans1but`, names one of the first, and keeps its words and its audience. It's played on exactly the script that the rival played, so it may offer TODDLER, and has none of the new words. The same goes for "Try again", and for the link that challenges them back.
-- The rival's word on each line has a blue diamond above it, or a cross if it was a stumble, and a label by their last word says that they got no further. Once you've passed a line, their word stays there in blue, with no slab.
-- The audience to beat and your lead are shown until the result is. Your lead is your viewers, less those that the rival had won on the lines that you've reached, whether you landed on them or missed them.
-- The result compares the final audiences. The rival's bulletin is below yours, and the tally and the buttons that play back and copy are of your run alone. So your link challenges them back.
-- "Try again" plays the same script against the same rival. "Go live again" and "Make your own" deal a fresh script of the second edition, with no rival.
-- During a challenge the address has the rival's link, which changes to yours if your run ends with a word. A challenge can set your record, but a rival's audience never does.
-
-## The rules that it keeps
-
-The proofs are about the rules in site/src/rules, and stop where the page begins. None says what's drawn, or that keys, clicks and time reach the rules correctly, and none rules out a panic. They take the grammar from a table. That the table agrees with the written grammar is only tested, for up to eight words, and so is that each word is dealt with its own part of speech.
-
-A *script* is the lines that a run is dealt. It's made from a *seed*, which is a number and an edition of the words. A *slab* is a platform as it's drawn.
-
-**The transcript is exactly the words landed on, in order.**
-- Proved: a run starts with no words, each landing adds that platform's word, and nothing else adds, removes or moves one. Each word came from a line that the cursor has reached, and no line gives two. The text to copy is just those words, in order, with one space or line break between each and the next.
-- Only tested: that the line breaks come after the stories, and that the page shows, speaks, copies and links those words, lets them be copied by hand, and keeps them through a reload. The longest run that's tested on the page has fifty words.
-
-**A link shows exactly the words that were landed on, in order, and the audience that they won, or no bulletin at all.**
-- Proved: if a link begins with its length, it's refused however much of its bulletin is cut off the end. A challenge has only words that are on their lines, one from a line at most. The audience of a run or a challenge is what its landings and missed lines earn. If a run's seed, words and lines are read back correctly from its link, and are within the first 20,000 lines, the challenge has that run's stumbles and audience.
-- Only tested: that a whole link opens at all, and that it gives back the run's seed, words and lines. So is that an older link still opens, that a refused one shows the notice, that a link ends in a letter or a digit, and that one of 150 words fits in 2,000 characters with the site's address. That no run reaches line 20,000 is tested with a cursor that only falls. Nine edited links, of up to 60,000 characters, each have to open or be refused within a second. A made-up link with thousands of words can take a few seconds to open.
-
-**A challenge has exactly the script that its run was played on.**
-- Proved: each line of a run, with its words and their places, depends only on the seed and the line's number, however the run is played. A seed that's written as text reads back as the same seed.
-- Only tested: that the page starts a challenge with its link's seed, and that a seed's script stays the same from one version to the next. For each edition, a test compares checksums of a thousand scripts' first sixty lines, and of one script's first 20,000.
-
-**Going live never deals TODDLER.** An older link may still show it, and its challenge may offer it.
-- Proved: a script has only its own edition's words. No line of a run on the latest edition has TODDLER, however long it lasts, and she never says it there.
-- Only tested: that the page goes live on that edition, that the edition adds just sixteen words and drops only TODDLER, and that a thousand scripts deal every word in it. In those, each new word comes as often as older ones of its kind and of about its length, give or take a tenth. Long names and adjectives, old or new, come somewhat less often than short ones, since a line may have no room for them.
-
-**The rival changes nothing in your run.** The rules of a run have no way to see a rival, and are given only the seed.
-- Proved: the result is the difference between the final audiences. Until you reach the line of the rival's first word, your lead is your whole audience. Once you've reached the line of their last, it's your audience less theirs. In between, it's within those two figures.
-- Only tested: the exact lead in between, and that on the page the same play gives the same green words, transcript, audience and link with a rival as without. So are the marks and the label: that they're by the right words, touch no word, leave its slab's paint as it was, and that a mark is no wider than its word.
-
-**Every new line offers at least one word that can continue the sentence, and no word twice.** A line is on screen long before anyone knows what you'll land on above it, so each has a word for every stage that a sentence can be at. It needn't have one that lets the sentence finish.
-- Proved: every line has such words, has no word twice, is written before it comes on screen, and never changes. So after any landings, stumbles and misses, the next line has a word that fits, and one that doesn't. Its words lie within the screen's width, and too far apart for the cursor to overlap two.
-- Only tested: that only adjectives from a list vetted by hand are dealt, that the page draws each line and crops none, and that either end of a line is within reach, after a landing or a miss.
-
-**A word's platform is exactly as wide as it looks.** The cursor overlaps a word if any part of its width is over that word's platform. Edges that only meet don't count.
-- Proved: a platform has the same width for each of its characters. The cursor moves across only as it's steered. When it reaches a line, it lands on a word if, and only if, it overlaps that word. It then stands on top of it, and unless it jumps, it stays for just as long as it overlaps it.
-- Only tested, in Chromium: that each slab and its letters are drawn at that place and width, before and after a landing, and that the cursor is drawn where it is and as wide as it lands. The tests also feel for the edges of the paint, so they'd notice an outline, a round corner or a clip. Another test reads a screenshot's pixels at one window size, and would notice a slab that's faint or has a glow.
-
-**The words and the cursor can be seen.**
-- Only tested, on screenshots at one window size, through the first three landings of a run and of a challenge: each letter on the screen, the cursor and each mark has a contrast of at least 3 to 1 with what's behind it. That covers the next line, its green slabs, later lines, the words that have been landed on, and the rival's words and label. It doesn't follow them up into the top edge's glow.
-
-**The scroll speeds up with time, and with each stumble.** It waits for a breath as a run opens, and after each story.
-- Proved: she stumbles on just the words that don't fit after those that she has said. Each stumble speeds the scroll up, and its speed never drops. A breath follows each finished story, and no other word. The script rises except during a breath, when it moves only if the cursor is low enough to pull it. Only the top edge ends a run, and the cursor never drops below the screen.
-- Only tested: that it speeds up with time, how fast it goes, that the script rises no faster unless it's pulled, that the cursor answers the controls at all, that a story's breath lasts 0.7 s, that the pace is the same from ten frames a second up, and that a stall plays a tenth of a second at most.
-
-**During a run, one press of Escape always pauses.** It closes any tooltip too. In the help, it only closes the help.
-- Only tested: with the pointer or the focus on each of a run's buttons, and with Shift, Ctrl or Alt held.
-
-**No notice covers a button, or the words of a run.**
-- Only tested, in 25 small windows and a large one: the notices of a damaged link, of a copy, and of a failed save. The help's "More below" is tested at ten heights, around the one that just fits it.
-
-**No key that moves the cursor presses a button as a run ends,** so a late jump never throws a transcript away.
-- Only tested: with each of those keys, from before the end until the transcript shows, and with the focus on each of the toolbar's buttons.
-
-The controls, the pause, the record, a copy's confirmation, the figures that the page shows and the layout are only tested, the layout in windows from 320 by 256 up, of which the shortest scroll. So is the dialog for a refused clipboard, with a stand-in that refuses, though it's proved that the real clipboard is asked and its answer passed on. The test of leaving the window does so by tabbing out of the page. The tests check what's sent to the speakers, and that the jingles sound and can be stopped, but nobody has listened to them or to her voice.
-
-One rule is checked as the words are read in, when the page is built: a word has one to ten ASCII characters, and no spaces.
+- The proofs take the grammar from a table, which is compared with the written grammar for up to eight words.
+- Each edition's digests cover a thousand scripts' first sixty lines, and one's first 20,000. That no run gets further is tested with a cursor that only falls.
+- The longest run on the page has fifty words. Nine edited links, of up to 60,000 characters, each have a second to open or be refused.
+- Paint and contrast are read at one window size. Contrast is followed through three landings, and not into the top edge's glow.
+- Notices are tried in 25 small windows and a large one, and the help's "More below" at ten heights.
+- Escape and late jumps are tried on each of the toolbar's buttons. The window is left by tabbing out of it, and a stand-in refuses the clipboard.
 
 ## The code
 
-site/src/rules has the rules, with no vars or views: begin at game.stet. In site/src, show.stet has the page's state and its frame loop, prompter.stet draws the game, and studio.stet draws the broadcast. rules/link.stet writes and reads links, and rules/recording.stet works out a rival's run from one.
+    stet prove
+    stet test --scripts # many of the tests need Chromium, and the scripts in test/ need Python too
+    stet release        # writes the site to site/dist
 
-The words are in rules/lexicon.stet. Any change to an edition's words, or to rules/writer.stet, changes the scripts that people's links name, and fails the test of the digests. So add an edition, make it `latest_edition`, give it a mark in rules/link.stet and digests of its own, and leave the earlier ones as they are. `words` has every edition's words, so that older links to them still open.
+site/src/rules has the rules and their claims, with no vars or views. Begin at game.stet, which plays a run. scoring.stet says what a landing wins, lexicon.stet has the words, and writer.stet deals them. link.stet writes and reads links, and recording.stet works out a rival's run from one.
 
-The page uses Stet's look, icons, dialog, tooltips and shortcuts. Five things do without a part that might have fitted. The steering keys don't go through shortcuts, which doesn't report when a key is let go. Nor does the Escape that pauses, which a tooltip would keep from it. The cards and the transcript aren't dialogs, which would shut off the studio and the toolbar while she reads a bulletin back. A result's two bulletins aren't in tabs, which would take a row from a small sheet, and could leave the rival's showing above buttons that copy yours. A copy's confirmation and the notice of a damaged link aren't toasts, since those keep one place in the window, where a small page can scroll a button under them, and would stay over the start of the next run.
+The page is in site/src, and app.stet lays it out.
+
+| For | Read |
+|-|-|
+| What the page is showing, and how that changes | show.stet |
+| The run, its controls and its frame loop | playing.stet |
+| What each key does | keys.stet |
+| The address, and the record | address.stet, record.stet |
+| The game's screen, its figures, and the cards that cover it | prompter.stet, gauges.stet, cards.stet |
+| The sheet that ends a run | transcript.stet, copying.stet, playback.stet |
+| The broadcast | studio.stet, newsreader.stet, captions.stet |
+| Her voice and the jingles | delivery.stet, speakers.stet |
+| The buttons by the title | toolbar.stet, help.stet |
+
+A file's tests are beside it. Those that cross several files are named for their subject: challenge.tests, marks.tests, editions.tests, layout.tests and notices.tests. The scripts in test/ check what a page test can't, such as pixels and real sound.
+
+### Adding an edition
+
+Any change to an edition's words, or to rules/writer.stet, changes the scripts that people's links name, and fails the test of the digests. So leave the earlier editions as they are, and add one:
+
+1. In rules/lexicon.stet, add a case at the end of `Edition`, and make it `latest_edition`.
+2. Give it rows in `added_by` and `dropped_by`. `words` then has its words too, and keeps those that it drops, so older links still open.
+3. Give it a mark in rules/link.stet, and digests of its own in rules/writer.tests.
+
+### Stet's parts
+
+The page uses Stet's look, icons, dialog, tooltips and shortcuts. It does without a part in these places:
+
+- The steering keys don't go through shortcuts, which doesn't report when a key is let go. Nor does the Escape that pauses, which a tooltip would keep from it.
+- The cards and the transcript aren't dialogs, which would shut off the studio and the toolbar during a playback.
+- A result's two bulletins aren't in tabs, which would take a row from a small sheet, and could leave the rival's above buttons that copy yours.
+- A copy's confirmation and the notice of a damaged link aren't toasts, since a small page can scroll a button under those, and they'd stay over the start of the next run.

@@ -191,3 +191,18 @@ test "a lost challenge can set my record, which a silent try then leaves alone" 
     == ["Your record 900 viewers", "You lost by 1,900 viewers"]
   expect tab.address() == "/?bulletin={cow_link}"
 }
+
+test "README.md's example runs as it's shown" {
+  set_time_limit(2m)
+  tab = open_tab("/?bulletin=28-330359800v2-your-cow1juggles")
+  expect tab.texts(css(".stories p")) == ["YOUR COW JUGGLES"]
+  press(tab, "Beat 1,900 viewers")
+  follow(tab, "YOUR TIPSY SQUID JUGGLES BADGER ONLINE.")
+  finish(tab)
+  expect tab.texts(css(".tally, .verdict, .stories p")) == [
+    "6 words · 1 story · 0 stumbles",
+    "You won by 1,300 viewers",
+    "YOUR TIPSY SQUID JUGGLES BADGER ONLINE.",
+    "YOUR COW JUGGLES",
+  ]
+}

@@ -58,8 +58,8 @@ pub view Studio() {
 
 table lamp_text(phase: show.Phase) -> Str {
   :standing_by(_) or :paused => "STAND BY"
-  :on_air                 => "LIVE"
-  :cut_off or :off_air    => "OFF AIR"
+  :on_air                    => "LIVE"
+  :cut_off or :off_air       => "OFF AIR"
 }
 
 // The skyline runs far past the viewBox, to fill a studio of any shape.
